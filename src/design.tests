@@ -1,0 +1,40 @@
+import ./helpers { integers }
+
+test "comments, commas, line breaks and either order" {
+  design =
+    parse("\u{feff}# A motor\r\nplant = [1e-1] / [1, -0.9]\r\ncontroller=[1.5 # b0\n -1.2]/[1 -1]")
+  expect design.controller
+    == Transfer { numerator: integers([15, -12]), denominator: integers([10, -10]) }
+  expect design.plant == Transfer { numerator: integers([0, 1]), denominator: integers([10, -9]) }
+}
+
+fn refusal(text: Str) -> Text {
+  _ = parse(text) catch e { return "{e.line}:{e.column}: {e.message}" }
+  "accepted"
+}
+
+test refusal {
+  ""                                 => "1:1: the controller is missing"
+  "controller = [1]/[1]"             => "1:21: the plant is missing"
+  "plant = [1]/[1]\nplant = [1]/[2]" => "2:1: the plant is given twice"
+  "sensor = [1]/[1]"                 => "1:1: expected `controller` or `plant`"
+  "plant [1]/[1]"                    => "1:7: expected `=`"
+  "plant = [1] [1]"                  => "1:13: expected `/`"
+  "plant = [1]/[1 2"                 => "1:17: expected `]`"
+  "plant = []/[1]"                   => "1:10: expected a number, such as -0.25 or 1.5e-3"
+  "plant = [1]/[1-0.9]"              => "1:14: expected a number, such as -0.25 or 1.5e-3"
+  "plant = [1]/[1 - 0.9]"            => "1:16: expected a number, such as -0.25 or 1.5e-3"
+  "plant = [1]/[1 −0.9]"             => "1:16: expected a number, such as -0.25 or 1.5e-3"
+  "plant = [1e99999]/[1]"            => "1:10: an exponent can have at most four digits"
+  "plant = [1]/[1 -0,9]"             => "1:19: put commas between all of a list's numbers, or between none"
+  "plant = [1]/[0 0]"                => "1:9: the denominator is zero"
+  "plant = [1 0]/[1]"                => "1:9: the numerator's degree is above the denominator's, so it isn't causal"
+}
+
+// A loop that stops making progress would run into the time limit.
+test "a damaged file is read or refused" (position: u16, new_byte: u8?) {
+  var input = copy "# note\ncontroller = [1.5 -12e-1] / [1 -1]\nplant = [.1] / [1, -0.9]\n".bytes
+  index = Int(position) % input.size
+  if new_byte is some(byte) { input[index] = byte } else { input.truncate(index) }
+  expect not refusal(input.utf8_lossy()).is_empty()
+}
