@@ -1,0 +1,82 @@
+// Rounds a controller to two's complement words that share one binary point.
+import big { Integer }
+import ./transfer { Transfer }
+
+// The bits in a word, including its sign.
+pub type Width = Int where 2 <= it <= 65_535
+
+// Each coefficient is the designed one times 2^fraction_bits, once the denominator has been made to
+// start with 1. So it now starts with 2^fraction_bits, which is a shift and needs no word.
+pub data Rounded { fraction_bits: Size, controller: Transfer }
+
+// Uses as many fraction bits as the largest coefficient leaves, up to all but the sign. Returns
+// none if a coefficient overflows even with no fraction.
+pub fn round(controller: Transfer, width: Width) -> Rounded? {
+  claim if result is some(rounded) {
+    rounded.fraction_bits < width
+      and rounded.controller.denominator[0].value() == big.power(2, rounded.fraction_bits)
+  }
+
+  // No stored coefficient overflows its word.
+  claim if result is some(rounded) {
+    all_fit(rounded.controller.numerator, width)
+      and all_fit(rounded.controller.denominator[1..], width)
+  }
+
+  // No coefficient is lost, or moved by more than half of its last bit.
+  claim if result is some(Rounded { fraction_bits, controller: words }) {
+    all_nearest(words.numerator, controller.numerator, controller.denominator[0], fraction_bits)
+      and all_nearest(
+        words.denominator,
+        controller.denominator,
+        controller.denominator[0],
+        fraction_bits,
+      )
+  }
+
+  lead = controller.denominator[0]
+  limit = Integer.from_int(1).shl(width - 1)
+  for fraction_bits in reverse 0..width {
+    numerator = scale(controller.numerator, lead, fraction_bits)
+    denominator = scale(controller.denominator, lead, fraction_bits)
+    if are_within(numerator, limit) and are_within(denominator[1..], limit) {
+      return Rounded { fraction_bits, controller: Transfer { numerator, denominator } }
+    }
+  }
+
+  none
+}
+
+spec fn all_fit(words: [Integer], width: Int) -> Bool {
+  every word in words {
+    -big.power(2, width - 1) <= word.value() < big.power(2, width - 1)
+  }
+}
+
+// Whether each word is within 1/2 of its term / lead * 2^fraction_bits.
+spec fn all_nearest(words: [Integer], terms: [Integer], lead: Integer, fraction_bits: Int) -> Bool {
+  words.size == terms.size and every i in 0..terms.size {
+    is_nearest(words[i].value(), terms[i].value() * big.power(2, fraction_bits), lead.value())
+  }
+}
+
+spec fn is_nearest(whole: Int, above: Int, below: Int) -> Bool {
+  error = whole * below - above
+  2 * max(error, -error) <= max(below, -below)
+}
+
+fn scale(terms: [Integer], lead: Integer, fraction_bits: Size) -> List<Integer> {
+  require not lead.is_zero()
+  claim all_nearest(result, terms, lead, fraction_bits)
+
+  terms.map(
+    term => term.shl(fraction_bits).div_rounded(lead, :half_even) else panic("lead isn't 0")
+  )
+}
+
+fn are_within(words: [Integer], limit: Integer) -> Bool {
+  claim result == every word in words { -limit.value() <= word.value() < limit.value() }
+
+  lowest = limit.neg()
+  words.all(word => word.compare(lowest) >= 0 and word.compare(limit) < 0)
+}
