@@ -1,0 +1,100 @@
+// How fast a loop's disturbances die away. Its decay rate is the magnitude of its largest pole.
+import big { Integer }
+import ./number { Number, power_of_ten }
+import ./schur_cohn
+
+// The decay rate that a loop has to beat.
+pub data Required { radius: Number } where is_fraction(radius)
+
+fn is_fraction(radius: Number) -> Bool {
+  radius.digits.sign() > 0 and radius.digits.compare(power_of_ten(radius.places)) <= 0
+}
+
+pub const stability = Required { radius: Number { digits: Integer.from_int(1), places: 0 } }
+
+pub Required is Shown, FromText {
+  misfit = "must be a number above 0 and at most 1"
+
+  fn text(self) -> Text { "{@radius}" }
+
+  fn read(text: Str) -> Required? {
+    radius = number.parse(text) catch _ { return none }
+    if is_fraction(radius) { Required { radius } } else { none }
+  }
+}
+
+// A stable loop's decay rate is strictly below its bound.
+pub type Verdict = passes(bound: Number) | too_slow(bound: Number) | not_stable | ill_posed
+
+pub fn judge(characteristic: [Integer], required: Required) -> Verdict {
+  require characteristic.size > 0
+  claim (result is :passes(_))
+    == (not characteristic[0].is_zero()
+      and schur_cohn.is_stable(characteristic)
+      and is_inside(characteristic, required.radius))
+  claim if result is :passes(rate) | :too_slow(rate) { is_inside(characteristic, rate) }
+
+  if characteristic[0].is_zero() { return :ill_posed }
+  if not schur_cohn.is_stable(characteristic) { return :not_stable }
+  if is_inside(characteristic, required.radius) {
+    :passes(bound(characteristic, required.radius))
+  } else {
+    :too_slow(bound(characteristic, stability.radius))
+  }
+}
+
+// Returns true if every root is strictly inside the circle of this radius.
+pub fn is_inside(polynomial: [Integer], radius: Number) -> Bool {
+  radius.digits.sign() > 0 and schur_cohn.is_stable(stretch(polynomial, radius))
+}
+
+// Returns a multiple of p(radius z), which moves that circle onto the unit circle.
+fn stretch(polynomial: [Integer], radius: Number) -> List<Integer> {
+  scale = power_of_ten(radius.places)
+  var terms = copy polynomial, rising = Integer.from_int(1), falling = Integer.from_int(1)
+  for i in 1..terms.size {
+    rising = rising.mul(scale)
+    falling = falling.mul(radius.digits)
+    terms[i] = terms[i].mul(rising)
+    terms[terms.size - 1 - i] = terms[terms.size - 1 - i].mul(falling)
+  }
+
+  terms
+}
+
+const usual_places = 6
+
+// Returns the smallest radius with six places that has every root inside it. It takes more places
+// where six couldn't show a rate that's below 1 and within `limit`. The roots must be inside
+// `limit`, or the search wouldn't end.
+fn bound(polynomial: [Integer], limit: Number) -> Number {
+  claim is_inside(polynomial, result)
+
+  var places: Size = usual_places, low = Integer.from_int(0), high = highest_bound(limit, places)
+  while not is_inside(polynomial, Number { digits: copy high, places }) {
+    places += 1
+    low = high.mul_int(10)
+    high = highest_bound(limit, places)
+  }
+
+  while high.sub(low).compare(Integer.from_int(1)) > 0 {
+    invariant is_inside(polynomial, Number { digits: high, places })
+
+    middle = low.add(high).shr(1)
+    if is_inside(polynomial, Number { digits: middle, places }) {
+      high = middle
+    } else {
+      low = middle
+    }
+  }
+
+  Number { digits: high, places }
+}
+
+// Returns the digits of the largest number with this many places that's below 1 and within `limit`.
+fn highest_bound(limit: Number, places: Size) -> Integer {
+  one = power_of_ten(places)
+  digits = limit.digits.mul(one).div_rounded(power_of_ten(limit.places), :floor)
+    else panic("a power of ten isn't 0")
+  if digits == one { one.sub_int(1) } else { digits }
+}

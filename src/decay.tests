@@ -1,0 +1,60 @@
+import ./helpers { Factor, expand, integers }
+
+type Factors = List<Factor> where it.size <= 8
+type Hundredths = Int where 1 <= it <= 100
+
+fn required(text: Str) -> Required { Required.read(text) else panic("it's in range") }
+
+fn verdict(polynomial: [Int], radius: Str) -> Text {
+  match judge(integers(polynomial), required(radius)) {
+    :passes(rate) => "passes {rate}"
+    :too_slow(rate) => "too slow {rate}"
+    :not_stable => "not stable"
+    :ill_posed => "ill-posed"
+  }
+}
+
+test "a required rate is above 0 and at most 1" {
+  expect Required.read("1.000") == stability
+  expect "{required("95e-2")}" == "0.95"
+  expect Required.read(each("0", "-0.5", "1.0000000000000000000001", "fast")) is none
+}
+
+test verdict {
+  [3, -1], "1"       => "passes 0.333334"
+  [1, -1], "1"       => "not stable"
+  [0, 1], "1"        => "ill-posed"
+  [2, 0, 1], "0.71"  => "passes 0.707107"
+  [2, 0, 1], "0.7"   => "too slow 0.707107"
+  [1, 0, 0], "0.001" => "passes 0.000001"
+  [7], "1"           => "passes 0.000001"
+}
+
+test "a pole exactly at the required rate is too slow" {
+  expect verdict([10, -9], "0.9") == "too slow 0.900001"
+  expect verdict([100, 0, 81], "0.9") == "too slow 0.900001"
+}
+
+test "a bound takes more places to stay below 1 and within the requirement" {
+  expect verdict([3_000_000_000, -2_999_999_990], "1") == "passes 0.999999997"
+  expect verdict([3_000_000_000, -2_999_999_990], "0.5") == "too slow 0.999999997"
+  expect verdict([10, -9], "0.9000000005") == "passes 0.9000000001"
+  expect verdict([1, 0], "3e-9") == "passes 0.000000001"
+}
+
+test "the verdict and the bound agree with the roots" (factors: Factors, percent: Hundredths) {
+  stable = factors.filter(factor => factor.is_inside())
+  found = judge(expand(stable), required("{percent}e-2"))
+  expect (found is :passes(_)) == stable.all(factor => factor.is_inside(percent, 100))
+
+  (:passes(rate) | :too_slow(rate)) = found else panic("it's stable")
+  millionths = rate.digits.to_int() else panic("it's below 1")
+  expect rate.places == 6
+  expect stable.all(factor => factor.is_inside(millionths, 1_000_000))
+  expect millionths == 1 or not stable.all(factor => factor.is_inside(millionths - 1, 1_000_000))
+}
+
+test "an unstable root gets no bound" (factors: Factors, percent: Hundredths) {
+  expect (judge(expand(factors), required("{percent}e-2")) is :not_stable)
+    == factors.any(factor => not factor.is_inside())
+}
