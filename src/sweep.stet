@@ -1,0 +1,46 @@
+// Tries each width by itself. A wider word can put a pole outside that a narrower one left inside,
+// so no width's verdict says anything about another's.
+import ./decay { Required, Verdict }
+import ./design { Design }
+import ./fixed_point { Rounded, Width }
+import ./transfer
+
+pub type Outcome = overflows | tested(rounded: Rounded, verdict: Verdict)
+pub data Trial { width: Width, outcome: Outcome }
+
+pub fn Trial.passes(self) -> Bool { @outcome is :tested(_, :passes(_)) }
+
+pub fn try_widths(given: Design, widths: [Width], required: Required) -> List<Trial> {
+  claim result.size == widths.size
+  claim every i, width in widths { result[i] == try_width(given, width, required) }
+
+  widths.map(width => try_width(given, width, required))
+}
+
+fn try_width(given: Design, width: Width, required: Required) -> Trial {
+  claim result.width == width
+
+  // The verdict is about the very integers that come with it, and the plant as it was given.
+  claim match result.outcome {
+    :overflows => fixed_point.round(given.controller, width) is none
+    :tested(rounded, verdict) => fixed_point.round(given.controller, width) == some(rounded)
+      and verdict == decay.judge(transfer.characteristic(rounded.controller, given.plant), required)
+  }
+
+  rounded = fixed_point.round(given.controller, width)
+    else return Trial { width, outcome: :overflows }
+  verdict = decay.judge(transfer.characteristic(rounded.controller, given.plant), required)
+  Trial { width, outcome: :tested(rounded, verdict) }
+}
+
+// Returns the narrowest trial that passes.
+pub fn recommend(trials: [Trial]) -> Trial? {
+  claim (result is none) == every trial in trials { trial.outcome is not :tested(_, :passes(_)) }
+  claim if result is some(chosen) {
+    trials.has(chosen) and chosen.outcome is :tested(_, :passes(_)) and every trial in trials {
+      if trial.outcome is :tested(_, :passes(_)) { chosen.width <= trial.width }
+    }
+  }
+
+  trials.filter(trial => trial.passes()).min_by(trial => trial.width)
+}
