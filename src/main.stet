@@ -1,20 +1,29 @@
-// loopbits [FILE]
+// loopbits [--widths LIST] [--decay RATE] [FILE]
 //
-// Exits with 0 if the loop is stable, 1 if it isn't, 2 for bad input and 3 if output was lost.
+// Exits with 0 if a width passes, 1 if none does, 2 for bad input and 3 if output was lost.
 import cli
 import io
 import system
+import ./decay { Required }
 import ./design { Design }
-import ./schur_cohn
+import ./report
+import ./sweep
 import ./transfer
+import ./widths { Widths }
 
-// Decides exactly whether a control loop is stable.
+// Decides exactly at which word widths a rounded controller keeps its loop stable.
 // FILE, or else standard input, lists the coefficients of z, highest power first:
 //   controller = [1.5 -1.2] / [1 -1]
 //   plant = [0.1] / [1 -0.9]
-data Options { file: cli.FileOrDash? }
+data Options {
+  file: cli.FileOrDash?,
+  widths: Widths = widths.usual,      // the widths to try, in bits, as in 8,12-16
+  decay: Required = decay.stability,  // the radius that every pole must be strictly inside
+}
 
-Options is cli.Cli { file as "FILE" }
+Options is cli.Cli {
+  file as "FILE", widths as "-w --widths LIST", decay as "-d --decay RATE"
+}
 
 type BadInput { message: Text }
 
@@ -33,10 +42,12 @@ fn main() -> u8 {
     return io.report(2, "loopbits: {system.unquoted_line(e.message)}")
   }
 
-  is_stable = schur_cohn.is_stable(transfer.characteristic(given.controller, given.plant))
-  io.write_stdout(if is_stable { "stable\n" } else { "not stable\n" }) catch e {
+  unrounded = decay.judge(transfer.characteristic(given.controller, given.plant), options.decay)
+  trials = sweep.try_widths(given, options.widths.list, options.decay)
+  best = sweep.recommend(trials)
+  io.write_stdout(report.render(options.decay, unrounded, trials, best)) catch e {
     return io.report(3, "loopbits: the output is incomplete: {e}")
   }
 
-  if is_stable { 0 } else { 1 }
+  if best is none { 1 } else { 0 }
 }

@@ -1,10 +1,11 @@
 // These tests run the real main on a simulated machine.
 import server/scenarios { CommandResult, run_command, start_command }
 
-const motor = "controller = [1.5 -1.2] / [1 -1]\nplant = [0.1] / [1 -0.9]\n"
+const servo_bytes: [u8] = embed "../examples/servo.loop"
+const servo = servo_bytes.utf8_lossy()
 
 fn with_tool(scene: fn()) {
-  scenarios.run(main, autostart: false, files: [("motor.loop", motor)], scene)
+  scenarios.run(main, autostart: false, files: [("servo.loop", servo)], scene)
 }
 
 fn refused(message: Str) -> CommandResult {
@@ -13,16 +14,79 @@ fn refused(message: Str) -> CommandResult {
 
 test "a file, a dash and no operand all give the same answer" with scenarios {
   with_tool(() => {
-    expect run_command("motor.loop") == CommandResult { stdout: "stable\n" }
-    expect run_command("-", input: motor) == run_command("motor.loop")
-    expect run_command("", input: motor) == run_command("motor.loop")
+    expect run_command("servo.loop").stdout.contains("Passing widths: 15-32\n")
+    expect run_command("-", input: servo) == run_command("servo.loop")
+    expect run_command("", input: servo) == run_command("servo.loop")
   })
 }
 
-test "a loop on the edge isn't stable" with scenarios {
+test "the README's example" with scenarios {
+  expected = """
+        Required decay rate: below 0.997 per sample
+
+        width  fraction  verdict     decay rate
+        exact         -  passes      < 0.996625
+           12         8  not stable
+           13         9  not stable
+           14        10  not stable
+           15        11  passes      < 0.995059
+           16        12  too slow    < 0.998285
+           17        13  passes      < 0.995047
+           18        14  passes      < 0.996225
+           24        20  passes      < 0.996631
+
+        Passing widths: 15,17-18,24
+        Recommended: 15 bits, with 11 fraction bits
+        controller = [4937 -9714 4778] / [2048 -3725 1677]
+
+        """
   with_tool(() => {
-    expect run_command("", input: "controller = [2] / [1] plant = [1] / [1 -1]")
-      == CommandResult { exit_code: 1, stdout: "not stable\n" }
+    expect run_command("servo.loop --widths 12-18,24 --decay 0.997")
+      == CommandResult { stdout: expected }
+  })
+}
+
+test "the recommended controller, pasted back, has the bound that its width had" with scenarios {
+  with_tool(() => {
+    lines = run_command("servo.loop -w 17").stdout
+    controller = lines.lines().last() else panic("there's a report")
+    again = run_command("-w 2", input: "{controller} plant = [198e-6 196e-6] / [1 -1.9693 0.9695]")
+    expect lines.contains("   17        13  passes      < 0.995047\n")
+    expect again.stdout.contains("exact         -  passes      < 0.995047\n")
+  })
+}
+
+test "a loop on the edge never passes, and the exit code is 1" with scenarios {
+  expected = """
+    Required decay rate: below 1 per sample
+
+    width  fraction  verdict     decay rate
+    exact         -  not stable
+        2         -  overflows
+       64        61  not stable
+
+    No tested width passes.
+
+    """
+  with_tool(() => {
+    expect run_command("-w 64,2", input: "controller = [2] / [1] plant = [1] / [1 -1]")
+      == CommandResult { exit_code: 1, stdout: expected }
+  })
+}
+
+test "rounding can leave a loop with no solution" with scenarios {
+  with_tool(() => {
+    output = run_command("-w 4,8", input: "controller = [-0.99] / [1] plant = [1 0] / [1 0]").stdout
+    expect output.contains("    4         3  ill-posed\n    8         7  passes      < 0.000001\n")
+  })
+}
+
+test "a bad option ends with 2" with scenarios {
+  with_tool(() => {
+    expect run_command("servo.loop -w 1")
+      == refused("--widths must list widths from 2 to 65535, as in 8,12-16 (see --help)")
+    expect run_command("servo.loop -d 1.5")
+      == refused("--decay must be a number above 0 and at most 1 (see --help)")
   })
 }
 
@@ -35,7 +99,7 @@ test "bad input ends with 2, and says where" with scenarios {
 
 test "lost output ends with 3" with scenarios {
   with_tool(() => {
-    process = start_command("motor.loop")
+    process = start_command("servo.loop")
     process.close_output()
     expect process.wait_for_exit(1m) == 3
   })

@@ -20,7 +20,7 @@ expect_text() {
 
 printf 'controller = [1.5 -1.2] / [1 -1]\nplant = [0.1] / [1 -0.9]\n' > in
 expect_exit 0 "$PROGRAM" in
-expect_text out stable
+expect_text out 'Recommended: 3 bits'
 
 expect_exit 2 "$PROGRAM" missing
 expect_text err 'no such file or folder'
