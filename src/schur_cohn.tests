@@ -62,3 +62,40 @@ test "a root within 10^-80 of the circle is put on the right side" {
 test "the numbers stay small at degree 60" {
   expect is_stable(expand(List.filled_by(30, i => Factor.pair(i % 7 - 3, i % 5, 6))))
 }
+
+// The textbook recurrence, with the library's long division.
+fn is_stable_plainly(polynomial: [Integer]) -> Bool {
+  require polynomial.size > 0
+
+  var row = copy polynomial, divisor = Integer.from_int(1)
+  while row.size > 1 {
+    if row[row.size - 1].magnitude.compare(row[0].magnitude) >= 0 { return false }
+    next = plain_next_row(row, divisor)
+    if row.size < polynomial.size { divisor = row[0] }
+    row = next
+  }
+
+  not row[0].is_zero()
+}
+
+fn plain_next_row(row: [Integer], divisor: Integer) -> List<Integer> {
+  degree = row.size - 1
+  List.filled_by(degree, i => {
+    multiple = row[0].mul(row[i]).sub(row[degree].mul(row[degree - i]))
+    division = multiple.div_rem_truncated(divisor) else panic("an earlier row led with zero")
+    if not division.remainder.is_zero() { panic("a Schur-Cohn division wasn't exact") }
+    division.quotient
+  })
+}
+
+type Terms = List<Int> where it.size <= 20
+
+// The leading coefficient is a share of the others' total, which makes both verdicts common. The
+// shift gives the divisors many factors of two.
+test "it agrees with the plain recurrence" (rest: Terms, share: u8, shift: u8) {
+  var total = Integer.from_int(1)
+  for term in integers(rest) { total = total.add(term.abs()) }
+  lead = total.mul_int(share).shr(8).shl(shift)
+  polynomial = [lead] + integers(rest).map(term => term.shl(shift))
+  expect is_stable(polynomial) == is_stable_plainly(polynomial)
+}
