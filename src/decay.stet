@@ -70,6 +70,27 @@ const usual_places = 6
 fn bound(polynomial: [Integer], limit: Number) -> Number {
   claim is_inside(polynomial, result)
 
+  // Two exact tests confirm a good guess, where the search would take twenty.
+  guess = Number { digits: estimate(polynomial, limit), places: usual_places }
+  below = Number { digits: guess.digits.sub_int(1), places: usual_places }
+  if is_inside(polynomial, guess) and not is_inside(polynomial, below) { return guess }
+
+  search(polynomial, limit)
+}
+
+// Guesses the digits of the bound. The guess is never above `highest_bound`.
+fn estimate(polynomial: [Integer], limit: Number) -> Integer {
+  bisect(Integer.from_int(0), highest_bound(limit, usual_places), digits => {
+    // Poles often lie exactly on a round radius, where an inexact test would be a toss-up.
+    just_inside = Number { digits: digits.mul_int(10_000).sub_int(1), places: usual_places + 4 }
+    schur_cohn.seems_stable(stretch(polynomial, just_inside))
+  })
+}
+
+// Finds the bound by exact tests alone.
+fn search(polynomial: [Integer], limit: Number) -> Number {
+  claim is_inside(polynomial, result)
+
   var places: Size = usual_places, low = Integer.from_int(0), high = highest_bound(limit, places)
   while not is_inside(polynomial, Number { digits: copy high, places }) {
     places += 1
@@ -77,18 +98,22 @@ fn bound(polynomial: [Integer], limit: Number) -> Number {
     high = highest_bound(limit, places)
   }
 
+  digits = bisect(low, high, middle => is_inside(polynomial, Number { digits: middle, places }))
+  Number { digits, places }
+}
+
+// Returns the first number above `low` that's enough, taking it as given that `high` is.
+fn bisect(take low: Integer, take high: Integer, is_enough: fn(Integer) -> Bool) -> Integer {
+  claim result == old high or is_enough(result)
+
   while high.sub(low).compare(Integer.from_int(1)) > 0 {
-    invariant is_inside(polynomial, Number { digits: high, places })
+    invariant high == old high or is_enough(high)
 
     middle = low.add(high).shr(1)
-    if is_inside(polynomial, Number { digits: middle, places }) {
-      high = middle
-    } else {
-      low = middle
-    }
+    if is_enough(middle) { high = middle } else { low = middle }
   }
 
-  Number { digits: high, places }
+  high
 }
 
 // Returns the digits of the largest number with this many places that's below 1 and within `limit`.

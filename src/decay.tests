@@ -58,3 +58,24 @@ test "an unstable root gets no bound" (factors: Factors, percent: Hundredths) {
   expect (judge(expand(factors), required("{percent}e-2")) is :not_stable)
     == factors.any(factor => not factor.is_inside())
 }
+
+test "the guess doesn't change the bound" (factors: Factors) {
+  polynomial = expand(factors.filter(factor => factor.is_inside()))
+  expect bound(polynomial, stability.radius) == search(polynomial, stability.radius)
+}
+
+test "the guess is right for scattered poles, even if the largest is at a round radius" {
+  scattered = List.filled_by(8, i => Factor.pair(i - 4, i % 3 + 1, 7))  // The largest is √17 / 7.
+  expect estimate(expand(scattered), stability.radius) == Integer.from_int(589_016)
+  expect estimate(expand(scattered + [:real(9, 10)]), stability.radius) == Integer.from_int(900_001)
+}
+
+test "a repeated pole misleads the guess, but not the bound" {
+  polynomial = expand(List.filled(16, Factor.real(9, 10)))
+  expect estimate(polynomial, stability.radius) != Integer.from_int(900_001)
+  expect "{bound(polynomial, stability.radius)}" == "0.900001"
+}
+
+test "a pole a hair inside a round radius gets that radius" {
+  expect verdict([1_000_000_000_000_000, -899_999_999_999_999], "1") == "passes 0.900000"
+}

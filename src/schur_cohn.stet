@@ -57,6 +57,22 @@ fn next_row(row: [Integer], divisor: Nat) -> List<Integer> {
   next.map(term => term.shr(twos))
 }
 
+// Runs the same recurrence on just the top bits of each row. That's far quicker, but may be wrong
+// either way, so its answer is only good as a hint.
+pub fn seems_stable(polynomial: [Integer]) -> Bool {
+  precision = 128 + 8 * polynomial.size
+  var row = copy polynomial
+  while row.size > 1 {
+    excess = max(longest(row) - precision, 0)
+    top = row.map(term => term.shr(excess))
+    degree = top.size - 1
+    if top[degree].magnitude.compare(top[0].magnitude) >= 0 { return false }
+    row = List.filled_by(degree, i => top[0].mul(top[i]).sub(top[degree].mul(top[degree - i])))
+  }
+
+  true
+}
+
 fn longest(row: [Integer]) -> Size {
   var bits: Size = 0
   for term in row { bits = max(bits, term.magnitude.bit_length()) }
