@@ -1,5 +1,6 @@
 // Tries each width by itself. A wider word can put a pole outside that a narrower one left inside,
 // so no width's verdict says anything about another's.
+import parallel
 import ./decay { Required, Verdict }
 import ./design { Design }
 import ./fixed_point { Rounded, Width }
@@ -14,7 +15,7 @@ pub fn try_widths(given: Design, widths: [Width], required: Required) -> List<Tr
   claim result.size == widths.size
   claim every i, width in widths { result[i] == try_width(given, width, required) }
 
-  widths.map(width => try_width(given, width, required))
+  parallel.map(widths, width => try_width(given, width, required))
 }
 
 fn try_width(given: Design, width: Width, required: Required) -> Trial {
