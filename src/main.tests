@@ -81,6 +81,20 @@ test "rounding can leave a loop with no solution" with scenarios {
   })
 }
 
+test "a controller that rounds to nothing comes with a warning" with scenarios {
+  faint = "controller = [0.01] / [1] plant = [1] / [1 -0.5]"
+  expected = """
+    Recommended: 4 bits, with 3 fraction bits
+    Warning: the numerator is zero at this width, so the controller does nothing.
+    controller = [0] / [8]
+
+    """
+  with_tool(() => {
+    expect run_command("-w 4,8", input: faint).stdout.ends_with(expected)
+    expect not run_command("-w 8", input: faint).stdout.contains("Warning")
+  })
+}
+
 test "a bad option ends with 2" with scenarios {
   with_tool(() => {
     expect run_command("servo.loop -w 1")

@@ -24,8 +24,12 @@ pub fn render(required: Required, unrounded: Verdict, trials: [Trial], best: Tri
     "Recommended: {width} bits, with {rounded.fraction_bits.with_noun("fraction bit", "fraction bits")}\n"
   )
 
-  // This line can be pasted into a loop's file.
   words = rounded.controller
+  if words.numerator.all(word => word.is_zero()) {
+    out.add("Warning: the numerator is zero at this width, so the controller does nothing.\n")
+  }
+
+  // This line can be pasted into a loop's file.
   out.add("controller = {bracketed(words.numerator)} / {bracketed(words.denominator)}\n")
   out
 }
