@@ -91,15 +91,38 @@ fn estimate(polynomial: [Integer], limit: Number) -> Integer {
 fn search(polynomial: [Integer], limit: Number) -> Number {
   claim is_inside(polynomial, result)
 
-  var places: Size = usual_places, low = Integer.from_int(0), high = highest_bound(limit, places)
-  while not is_inside(polynomial, Number { digits: copy high, places }) {
-    places += 1
-    low = high.mul_int(10)
-    high = highest_bound(limit, places)
+  places = places_needed(polynomial, limit)
+  digits = bisect(
+    if places == usual_places {
+      Integer.from_int(0)
+    } else {
+      highest_bound(limit, places - 1).mul_int(10)
+    },
+    highest_bound(limit, places),
+    middle => is_inside(polynomial, Number { digits: middle, places }),
+  )
+  Number { digits, places }
+}
+
+// Returns the fewest places, from six up, that can show a bound. A wide word can put a pole
+// thousands of places from the edge, so this doubles them and then halves the gap.
+fn places_needed(polynomial: [Integer], limit: Number) -> Size {
+  claim has_bound(polynomial, limit, result)
+
+  var too_few: Size = usual_places - 1, enough: Size = usual_places
+  while not has_bound(polynomial, limit, enough) { (too_few, enough) = (enough, 2 * enough) }
+  while enough - too_few > 1 {
+    invariant has_bound(polynomial, limit, enough)
+
+    middle = (too_few + enough) / 2
+    if has_bound(polynomial, limit, middle) { enough = middle } else { too_few = middle }
   }
 
-  digits = bisect(low, high, middle => is_inside(polynomial, Number { digits: middle, places }))
-  Number { digits, places }
+  enough
+}
+
+fn has_bound(polynomial: [Integer], limit: Number, places: Size) -> Bool {
+  is_inside(polynomial, Number { digits: highest_bound(limit, places), places })
 }
 
 // Returns the first number above `low` that's enough, taking it as given that `high` is.

@@ -79,3 +79,9 @@ test "a repeated pole misleads the guess, but not the bound" {
 test "a pole a hair inside a round radius gets that radius" {
   expect verdict([1_000_000_000_000_000, -899_999_999_999_999], "1") == "passes 0.900000"
 }
+
+test "a pole at any distance from the edge gets just the places that it needs" {
+  nines = each(6..40)
+  scale = power_of_ten(nines)
+  expect "{bound([scale, scale.sub_int(1).neg()], stability.radius)}" == "0.{"9".repeat(nines)}1"
+}
