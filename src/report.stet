@@ -20,9 +20,8 @@ pub fn render(required: Required, unrounded: Verdict, trials: [Trial], best: Tri
 
   passing = Widths { list: trials.filter(trial => trial.passes()).map(trial => trial.width) }
   out.add("\nPassing widths: {passing}\n")
-  out.add(
-    "Recommended: {width} bits, with {rounded.fraction_bits.with_noun("fraction bit", "fraction bits")}\n"
-  )
+  fraction = rounded.fraction_bits.with_noun("fraction bit", "fraction bits")
+  out.add("Recommended: {width} bits, with {fraction}\n")
 
   words = rounded.controller
   if words.numerator.all(word => word.is_zero()) {
