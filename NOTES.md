@@ -23,3 +23,20 @@ SPEC.md is a short brief. These are the choices that the owner is likeliest to w
 5. Each width is judged by itself, whichever others I ask for.
 6. The recommendation is the narrowest tested width that passes. If none passes, there's none.
 7. A bound on a decay rate never promises faster decay than the loop has.
+
+## Other rules
+- A width uses the most fraction bits at which every stored coefficient fits, from none up to all
+  but the sign bit. A coefficient that's halfway between two words goes to the even one.
+- A bound is the smallest number with six places that's strictly above the decay rate, so a pole at
+  exactly 0.9 shows as `< 0.900001`. It has more places only if it needs them to be below 1 or, for
+  a width that passes, to be at most the required rate.
+- A width can pass, and be recommended, even if the unrounded design doesn't pass.
+- A width whose numerator rounds to zero is judged like any other. If it's recommended, the report
+  warns that the controller does nothing.
+- A width is from 2 to 65,535 bits, and an exponent from -9999 to 9999, so that a slip of a few
+  characters can't fill the memory. Digits and orders have no limit.
+- Widths are reported in rising order, once each.
+- Leading zeros in a list are ignored. A zero denominator is refused, and so is a controller or a
+  plant whose numerator has the higher degree.
+- A list that mixes commas and bare spaces, such as `[1 -0,9]`, is refused, as it probably has a
+  decimal comma.
