@@ -23,7 +23,7 @@ pub fn round(controller: Transfer, width: Width) -> Rounded? {
       and all_fit(rounded.controller.denominator[1..], width)
   }
 
-  // No coefficient is lost, or moved by more than half of its last bit.
+  // No coefficient is lost, and each goes to its nearest word, or in a tie to the even one.
   claim if result is some(Rounded { fraction_bits, controller: words }) {
     all_nearest(words.numerator, controller.numerator, controller.denominator[0], fraction_bits)
       and all_nearest(
@@ -34,9 +34,18 @@ pub fn round(controller: Transfer, width: Width) -> Rounded? {
       )
   }
 
+  // Every finer binary point overflows. So if there's no result, they all do.
+  claim every bits in 0..width {
+    if result is none or result is some(rounded) and bits > rounded.fraction_bits {
+      overflows(controller, width, bits)
+    }
+  }
+
   lead = controller.denominator[0]
   limit = Integer.from_int(1).shl(width - 1)
   for fraction_bits in reverse 0..width {
+    invariant every bits in fraction_bits..width { overflows(controller, width, bits) }
+
     numerator = scale(controller.numerator, lead, fraction_bits)
     denominator = scale(controller.denominator, lead, fraction_bits)
     if are_within(numerator, limit) and are_within(denominator[1..], limit) {
@@ -47,22 +56,48 @@ pub fn round(controller: Transfer, width: Width) -> Rounded? {
   none
 }
 
+spec fn fits(word: Int, width: Int) -> Bool {
+  -big.power(2, width - 1) <= word < big.power(2, width - 1)
+}
+
 spec fn all_fit(words: [Integer], width: Int) -> Bool {
-  every word in words {
-    -big.power(2, width - 1) <= word.value() < big.power(2, width - 1)
+  every word in words { fits(word.value(), width) }
+}
+
+// Whether some stored coefficient's nearest word is too large at this binary point.
+spec fn overflows(controller: Transfer, width: Int, fraction_bits: Int) -> Bool {
+  lead = controller.denominator[0]
+  any_too_large(controller.numerator, lead, width, fraction_bits)
+    or any_too_large(controller.denominator[1..], lead, width, fraction_bits)
+}
+
+spec fn any_too_large(terms: [Integer], lead: Integer, width: Int, fraction_bits: Int) -> Bool {
+  any i in 0..terms.size {
+    any word: Integer {
+      is_nearest(word.value(), terms[i].value() * big.power(2, fraction_bits), lead.value())
+        and not fits(word.value(), width)
+    }
   }
 }
 
-// Whether each word is within 1/2 of its term / lead * 2^fraction_bits.
+// Whether each word is the nearest to its term / lead * 2^fraction_bits.
 spec fn all_nearest(words: [Integer], terms: [Integer], lead: Integer, fraction_bits: Int) -> Bool {
   words.size == terms.size and every i in 0..terms.size {
     is_nearest(words[i].value(), terms[i].value() * big.power(2, fraction_bits), lead.value())
   }
 }
 
+// Whether `whole` is less than 1/2 from above / below, or else is even and exactly 1/2 from it.
 spec fn is_nearest(whole: Int, above: Int, below: Int) -> Bool {
   error = whole * below - above
-  2 * max(error, -error) <= max(below, -below)
+  (twice_error, unit) = (2 * max(error, -error), max(below, -below))
+  twice_error < unit or (twice_error == unit and whole % 2 == 0)
+}
+
+// So the claims on `round` allow just one answer.
+pub proof fn only_one_is_nearest(first: Int, second: Int, above: Int, below: Int) {
+  require below != 0, is_nearest(first, above, below), is_nearest(second, above, below)
+  claim first == second
 }
 
 fn scale(terms: [Integer], lead: Integer, fraction_bits: Size) -> List<Integer> {
