@@ -31,7 +31,9 @@ pub fn power_of_ten(exponent: Size) -> Integer { Integer.from_int(10).pow(expone
 // Returns the number times 10^places.
 pub fn Number.scaled(self, places: Size) -> Integer {
   require places >= @places
+  claim result.value() * big.power(10, @places) == @digits.value() * big.power(10, places)
 
+  proof big.exponents_add(10, places - @places, @places)
   @digits.mul(power_of_ten(places - @places))
 }
 

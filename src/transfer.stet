@@ -14,6 +14,18 @@ pub table Problem  | message: Str {
 
 // Multiplies both polynomials by the power of ten that makes their coefficients whole.
 pub fn Transfer.from_decimals(numerator: [Number], denominator: [Number]) -> Transfer {
+  spec size = denominator.size - leading_zeros(denominator)
+  claim (fails Problem.zero_denominator) == (size == 0)
+  claim (fails Problem.not_causal) == (0 < size < numerator.size - leading_zeros(numerator))
+
+  // Both polynomials have the same scale, so their ratio is the one that was given.
+  claim if succeeds {
+    any places: Size {
+      is_scaled(result.numerator, numerator, places)
+        and is_scaled(result.denominator, denominator, places)
+    }
+  }
+
   above = without_leading_zeros(numerator)
   below = without_leading_zeros(denominator)
   if below.is_empty() { fail Problem.zero_denominator }
@@ -22,13 +34,33 @@ pub fn Transfer.from_decimals(numerator: [Number], denominator: [Number]) -> Tra
   var places: Size = 0
   for term in above + below { places = max(places, term.places) }
   padding = List.filled(below.size - above.size, Integer.from_int(0))
-  Transfer {
+  scaled = Transfer {
     numerator: padding + above.map(term => term.scaled(places)),
     denominator: below.map(term => term.scaled(places)),
+  }
+
+  prove is_scaled(scaled.numerator, numerator, places)
+  prove is_scaled(scaled.denominator, denominator, places)
+  scaled
+}
+
+spec fn leading_zeros(terms: [Number]) -> Int {
+  terms.find_where(term => term.digits.value() != 0) else terms.size
+}
+
+// Whether each power of z has 10^places times the coefficient that was given for it. The lists line
+// up at their ends, and where one is longer, it starts with zeros.
+spec fn is_scaled(wholes: [Integer], given: [Number], places: Int) -> Bool {
+  extra = wholes.size - given.size
+  (every i in 0..extra { wholes[i].value() == 0 }) and every i, term in given {
+    whole = if i + extra < 0 { 0 } else { wholes[i + extra].value() }
+    whole * big.power(10, term.places) == term.digits.value() * big.power(10, places)
   }
 }
 
 fn without_leading_zeros(terms: [Number]) -> [Number] {
+  claim result == terms[leading_zeros(terms)..]
+
   terms[terms.find_where(term => not term.digits.is_zero()) else terms.size..]
 }
 
