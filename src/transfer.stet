@@ -1,6 +1,9 @@
 // Transfer functions in z, and the loop that two of them close.
 import big { Integer }
 import ./number { Number }
+import ./polynomial { Complex, Point, first_terms, value_at, values }
+
+part proofs/transfer
 
 // A ratio of integer polynomials, highest power first. The numerator is padded with leading zeros
 // to the denominator's size, so the lists also read as powers of 1/z.
@@ -69,17 +72,49 @@ fn without_leading_zeros(terms: [Number]) -> [Number] {
 // Common factors aren't canceled, since a canceled pole still runs away inside the loop. Nor is a
 // leading zero dropped: it means that 1 + C P vanishes at infinity, so the loop has no solution.
 pub fn characteristic(controller: Transfer, plant: Transfer) -> List<Integer> {
+  claim result.size == controller.denominator.size + plant.denominator.size - 1
+  claim every z: Point { value_at(values(result), z) == loop_at(controller, plant, z) }
+
   var sum =
     List.filled(controller.denominator.size + plant.denominator.size - 1, Integer.from_int(0))
+  prove every z: Point { value_at(values(sum), z) == Complex { re: 0, im: 0 } } by {
+    polynomial.zeros_have_no_value(values(sum), z, sum.size)
+  }
+
   add_product(edit sum, controller.denominator, plant.denominator)
   add_product(edit sum, controller.numerator, plant.numerator)
   sum
 }
 
+// Returns Dc(z) Dp(z) + Nc(z) Np(z), which is zero at each of the loop's poles.
+pub spec fn loop_at(controller: Transfer, plant: Transfer, z: Point) -> Complex {
+  product_at(values(controller.denominator), values(plant.denominator), z)
+    .plus(product_at(values(controller.numerator), values(plant.numerator), z))
+}
+
+spec fn product_at(left: [Int], right: [Int], z: Point) -> Complex {
+  value_at(left, z).times(value_at(right, z))
+}
+
 fn add_product(edit sum: [Integer], left: [Integer], right: [Integer]) {
   require sum.size == left.size + right.size - 1
+  claim every z: Point {
+    value_at(values(sum), z)
+      == value_at(values(old sum), z).plus(product_at(values(left), values(right), z))
+  }
 
+  spec (start, p, q) = (values(sum), values(left), values(right))
   for i, a in left {
-    for j, b in right { sum[i + j] = sum[i + j].add(a.mul(b)) }
+    invariant has_products(values(sum), start, p, q, i, 0)
+
+    for j, b in right {
+      invariant has_products(values(sum), start, p, q, i, j)
+
+      spec before = values(sum)
+      sum[i + j] = sum[i + j].add(a.mul(b))
+      proof next_product(before, values(sum), start, p, q, i, j)
+    }
+
+    proof next_term(values(sum), start, p, q, i)
   }
 }

@@ -28,15 +28,15 @@ test "a loop with no solution keeps its leading zero" {
   expect characteristic(ratio("-1", "1"), ratio("2 0", "2 1")) == integers([0, 1])
 }
 
-fn value_at(polynomial: [Integer], z: Int) -> Integer {
+fn evaluate(terms: [Integer], z: Int) -> Integer {
   var value = Integer.from_int(0)
-  for term in polynomial { value = value.mul_int(z).add(term) }
+  for term in terms { value = value.mul_int(z).add(term) }
   value
 }
 
 test "the loop's polynomial is Dc Dp + Nc Np at any point" (c: Transfer, p: Transfer, z: Int) {
-  expect value_at(characteristic(c, p), z)
-    == value_at(c.denominator, z)
-      .mul(value_at(p.denominator, z))
-      .add(value_at(c.numerator, z).mul(value_at(p.numerator, z)))
+  expect evaluate(characteristic(c, p), z)
+    == evaluate(c.denominator, z)
+      .mul(evaluate(p.denominator, z))
+      .add(evaluate(c.numerator, z).mul(evaluate(p.numerator, z)))
 }

@@ -1,0 +1,84 @@
+// What a list of coefficients means, for claims. None of this runs.
+import big { Integer }
+
+pub spec fn values(terms: [Integer]) -> [Int] { terms.map(term => term.value()) }
+
+pub spec data Complex { re: Int, im: Int }
+
+pub spec fn Complex.plus(self, other: Complex) -> Complex {
+  Complex { re: @re + other.re, im: @im + other.im }
+}
+
+pub spec fn Complex.times(self, other: Complex) -> Complex {
+  Complex { re: @re * other.re - @im * other.im, im: @re * other.im + @im * other.re }
+}
+
+pub spec fn Complex.scaled(self, factor: Int) -> Complex {
+  Complex { re: factor * @re, im: factor * @im }
+}
+
+// The complex number above / below. Any point with rational parts can be written so.
+pub spec data Point { above: Complex, below: Complex }
+
+// Returns p(z) times below^degree, which clears its fractions. The highest power comes first.
+pub spec fn value_at(p: [Int], z: Point) -> Complex { first_terms(p, z, p.size) }
+
+pub spec fn first_terms(p: [Int], z: Point, count: Int) -> Complex {
+  decreases count
+
+  if not 0 < count <= p.size { return Complex { re: 0, im: 0 } }
+  first_terms(p, z, count - 1).plus(monomial(z, p.size - count, count - 1).scaled(p[count - 1]))
+}
+
+// Returns above^m below^n.
+pub spec fn monomial(z: Point, m: Int, n: Int) -> Complex {
+  opaque
+
+  decreases max(m, 0) + max(n, 0)
+
+  if m > 0 { return monomial(z, m - 1, n).times(z.above) }
+  if n > 0 { return monomial(z, m, n - 1).times(z.below) }
+  Complex { re: 1, im: 0 }
+}
+
+pub proof fn monomials_multiply(z: Point, m: Int, n: Int, j: Int, k: Int) {
+  require m >= 0, n >= 0, j >= 0, k >= 0
+  decreases m + n + j + k
+  claim monomial(z, m + j, n + k) == monomial(z, m, n).times(monomial(z, j, k))
+
+  unfold monomial(z, m + j, n + k)
+  if m > 0 {
+    unfold monomial(z, m, n)
+    monomials_multiply(z, m - 1, n, j, k)
+    factors_swap(monomial(z, m - 1, n), z.above, monomial(z, j, k))
+  } else if j > 0 {
+    unfold monomial(z, j, k)
+    monomials_multiply(z, m, n, j - 1, k)
+    factors_swap(monomial(z, m, n), monomial(z, j - 1, k), z.above)
+  } else if k > 0 {
+    unfold monomial(z, j, k)
+    monomials_multiply(z, m, n, j, k - 1)
+    factors_swap(monomial(z, m, n), monomial(z, j, k - 1), z.below)
+  } else {
+    unfold monomial(z, j, k)
+  }
+}
+
+pub proof fn factors_swap(a: Complex, b: Complex, c: Complex) {
+  claim a.times(b).times(c) == a.times(c).times(b)
+  claim a.times(b).times(c) == a.times(b.times(c))
+}
+
+pub proof fn zeros_have_no_value(p: [Int], z: Point, count: Int) {
+  require every term in p { term == 0 }
+  claim first_terms(p, z, count) == Complex { re: 0, im: 0 }
+}
+
+pub proof fn adding_to_a_term(p: [Int], at: Int, amount: Int, z: Point, count: Int) {
+  require 0 <= at < p.size, 0 <= count <= p.size
+  decreases count
+  claim first_terms(p.with_item_at(at, p[at] + amount), z, count) == first_terms(p, z, count)
+    .plus(monomial(z, p.size - 1 - at, at).scaled(if at < count { amount } else { 0 }))
+
+  if count > 0 { adding_to_a_term(p, at, amount, z, count - 1) }
+}
