@@ -1,0 +1,56 @@
+// Facts about whole multiples, for proofs. None of this runs.
+import big { power }
+
+pub spec fn divides(divisor: Int, n: Int) -> Bool {
+  opaque
+
+  divisor > 0 and n % divisor == 0
+}
+
+pub proof fn product_is_multiple(divisor: Int, times: Int, n: Int) {
+  require divisor > 0, n == times * divisor
+  claim divides(divisor, n)
+
+  big.congruent_by_multiple(n, 0, times, divisor)
+}
+
+// Returns n / divisor, where that leaves no remainder.
+pub spec fn quotient(n: Int, divisor: Int) -> Int {
+  opaque
+
+  claim if divides(divisor, n) { divisor > 0 and n == result * divisor }
+
+  if divisor > 0 { n / divisor } else { 0 }
+}
+
+pub proof fn multiples_add(divisor: Int, j: Int, m: Int, k: Int, n: Int) {
+  require divides(divisor, m), divides(divisor, n)
+  claim divides(divisor, j * m + k * n)
+
+  product_is_multiple(divisor, j * quotient(m, divisor) + k * quotient(n, divisor), j * m + k * n)
+}
+
+pub proof fn factor_divides(factor: Int, other: Int, n: Int) {
+  require factor > 0, divides(factor * other, n)
+  claim divides(factor, n)
+
+  product_is_multiple(factor, other * quotient(n, factor * other), n)
+}
+
+// An odd number shares no factor with a power of two. So if m odd == n 2^bits, each of them divides
+// the other side's cofactor.
+pub proof fn odd_and_twos_are_coprime(odd: Int, m: Int, bits: Int, n: Int) {
+  require odd > 0, odd % 2 == 1, m * odd == n * power(2, bits)
+  decreases max(bits, 0)
+  claim divides(power(2, bits), m) and divides(odd, n)
+
+  if bits <= 0 {
+    product_is_multiple(1, m, m)
+    product_is_multiple(odd, m, n)
+  } else {
+    prove m == 2 * (n * power(2, bits - 1) - m * (odd / 2))
+    half = n * power(2, bits - 1) - m * (odd / 2)
+    odd_and_twos_are_coprime(odd, half, bits - 1, n)
+    product_is_multiple(power(2, bits), quotient(half, power(2, bits - 1)), m)
+  }
+}

@@ -1,0 +1,157 @@
+// The arithmetic modulo powers of two that exact division rests on.
+part of exact_division
+
+proof fn remainders_multiply(a: Int, b: Int, modulus: Int) {
+  require a >= 0, b >= 0, modulus > 0
+  claim (a % modulus) * (b % modulus) % modulus == a * b % modulus
+
+  big.congruent_to_remainder(a, modulus)
+  big.congruent_to_remainder(b, modulus)
+  big.congruent_products(a % modulus, a, b % modulus, b, modulus)
+  big.same_remainder((a % modulus) * (b % modulus), a * b, modulus)
+}
+
+proof fn fewer_bits_divide(n: Int, bits: Int, fewer: Int) {
+  require 0 <= fewer <= bits, divides(power(2, bits), n)
+  claim divides(power(2, fewer), n)
+
+  big.exponents_add(2, fewer, bits - fewer)
+  divisibility.factor_divides(power(2, fewer), power(2, bits - fewer), n)
+}
+
+// Dropping x's high bits doesn't change x * factor - other in the low ones.
+proof fn high_bits_drop(x: Int, factor: Int, other: Int, bits: Int) {
+  require divides(power(2, bits), x * factor - other)
+  claim divides(power(2, bits), x % power(2, bits) * factor - other)
+
+  modulus = power(2, bits)
+  divisibility.product_is_multiple(
+    modulus,
+    quotient(x * factor - other, modulus) - x / modulus * factor,
+    x % modulus * factor - other,
+  )
+}
+
+proof fn inverse_shortens(inverse: Int, n: Int, bits: Int, fewer: Int) {
+  require 0 <= fewer <= bits, is_inverse(inverse, n, bits)
+  claim is_inverse(inverse % power(2, fewer), n, fewer)
+
+  fewer_bits_divide(inverse * n - 1, bits, fewer)
+  high_bits_drop(inverse, n, 1, fewer)
+}
+
+proof fn word_inverts(odd: Nat, word: u64) {
+  require odd.value() % 2 == 1, odd.limbs.size > 0, word == 0 -% montgomery_inverse(odd.limbs[0])
+  claim is_inverse(word, odd.value(), 64)
+
+  (low, high) = (Int(odd.limbs[0]), limbs_value(odd.limbs[1..]))
+  negative = Int(montgomery_inverse(odd.limbs[0]))
+  big.power_of_two_is_shift(64)
+  prove odd.value() == low + (1 << 64) * high
+  prove low % 2 == 1
+  prove word == (1 << 64) - negative
+  divisibility.product_is_multiple(
+    1 << 64,
+    low - (low * negative + 1) / (1 << 64) + word * high,
+    word * odd.value() - 1,
+  )
+}
+
+proof fn newton_step(odd: Int, low: Int, error: Int, high: Int, half: Int, bits: Int) {
+  require odd >= 0, low >= 0, 0 < half <= bits <= 2 * half, is_inverse(low, odd, half)
+  require error == odd * low % power(2, bits) / power(2, half)
+  require divides(power(2, bits - half), high + low * error % power(2, bits - half))
+  claim is_inverse(low + power(2, half) * high, odd, bits)
+
+  (lower, upper, spare) = (power(2, half), power(2, bits - half), power(2, 2 * half - bits))
+  big.exponents_add(2, half, bits - half)
+  big.exponents_add(2, bits - half, 2 * half - bits)
+  wraps = odd * low / power(2, bits)
+  excess = quotient(low * odd - 1, lower)
+  big.division_is_unique(odd * low % power(2, bits), lower, excess - wraps * upper, 1)
+  prove odd * low == 1 + error * lower + wraps * lower * upper
+  carries = quotient(high + low * error % upper, upper) + low * error / upper
+  prove high == carries * upper - low * error
+  divisibility.product_is_multiple(
+    power(2, bits),
+    wraps + odd * carries - error * excess * spare,
+    (low + lower * high) * odd - 1,
+  )
+}
+
+proof fn complement_negates(n: Int, complement: Int, limbs: Int, bits: Int) {
+  require n >= 0, 0 <= bits <= 64 * limbs
+
+  spec total = complement + n % pow256(8 * limbs)
+
+  require total == 0 or total == place_value(2 * limbs)
+
+  claim divides(power(2, bits), complement + n)
+
+  big.limb_place_value(limbs)
+  modulus = power(2, 64 * limbs)
+  divisibility.product_is_multiple(
+    modulus,
+    n / modulus + if total == 0 { 0 } else { 1 },
+    complement + n,
+  )
+  fewer_bits_divide(complement + n, 64 * limbs, bits)
+}
+
+proof fn residue_of_ratio(factor: Int, divisor: Int, inverse: Int, bits: Int) {
+  require is_inverse(inverse, divisor, bits)
+  claim divides(power(2, bits), factor * inverse % power(2, bits) * divisor - factor)
+
+  divisibility.multiples_add(
+    power(2, bits),
+    factor,
+    inverse * divisor - 1,
+    0,
+    inverse * divisor - 1,
+  )
+  high_bits_drop(factor * inverse, divisor, factor, bits)
+}
+
+proof fn quotient_is_short(whole: Int, divisor: Int, a: Int, b: Int, bits: Int) {
+  require divisor > 0, a >= 0, b >= 0, bits >= 0, whole * divisor == a * b
+  require bits > bit_size(a) + bit_size(b) - bit_size(divisor)
+  claim 0 <= whole < power(2, bits)
+
+  big.bit_size_upper_bound(a)
+  big.bit_size_upper_bound(b)
+  big.bit_size_lower_bound(divisor)
+  big.exponents_add(2, bit_size(a), bit_size(b))
+  big.exponents_add(2, bits, bit_size(divisor) - 1)
+  big.power_of_two_is_monotonic(bit_size(a) + bit_size(b), bits + bit_size(divisor) - 1)
+  prove a * b < power(2, bit_size(a)) * power(2, bit_size(b))
+  prove whole * divisor < power(2, bits) * divisor
+}
+
+proof fn low_bits_are_the_quotient(ratio: Ratio, operand: Integer, most_bits: Int) {
+  spec (factor, divisor) = (ratio.factor.magnitude.value(), ratio.divisor.value())
+  spec x = operand.magnitude.value()
+  spec found = ratio.residue.value() * x % power(2, most_bits + check_bits)
+
+  require divides(divisor, ratio.factor.value() * operand.value())
+  require max(bit_size(x) + ratio.growth, 0) <= most_bits <= ratio.precision - check_bits
+
+  claim found * divisor == factor * x and bit_size(found) <= most_bits
+
+  signed = quotient(ratio.factor.value() * operand.value(), divisor)
+  whole = if ratio.factor.negative == operand.negative { signed } else { -signed }
+  prove whole * divisor == factor * x
+  quotient_is_short(whole, divisor, factor, x, most_bits)
+  big.bit_size_at_most(whole, most_bits)
+
+  bits = most_bits + check_bits
+  (residue, modulus) = (ratio.residue.value(), power(2, bits))
+  fewer_bits_divide(residue * divisor - factor, ratio.precision, bits)
+  divisibility.odd_and_twos_are_coprime(
+    divisor,
+    residue * x - whole,
+    bits,
+    x * quotient(residue * divisor - factor, modulus),
+  )
+  big.power_of_two_is_monotonic(most_bits, bits)
+  big.division_is_unique(residue * x, modulus, quotient(residue * x - whole, modulus), whole)
+}
