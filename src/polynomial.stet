@@ -1,5 +1,5 @@
 // What a list of coefficients means, for claims. None of this runs.
-import big { Integer }
+import big { Integer, power }
 
 pub spec fn values(terms: [Integer]) -> [Int] { terms.map(term => term.value()) }
 
@@ -17,8 +17,25 @@ pub spec fn Complex.scaled(self, factor: Int) -> Complex {
   Complex { re: factor * @re, im: factor * @im }
 }
 
+// Returns the square of its magnitude.
+pub spec fn Complex.norm(self) -> Int {
+  claim result >= 0
+
+  @re * @re + @im * @im
+}
+
 // The complex number above / below. Any point with rational parts can be written so.
 pub spec data Point { above: Complex, below: Complex }
+
+// Whether it's on or outside the unit circle.
+pub spec fn Point.is_outside(self) -> Bool { @above.norm() >= @below.norm() }
+
+pub spec fn Point.inverse(self) -> Point { Point { above: @below, below: @above } }
+
+// Returns the point times numerator / denominator.
+pub spec fn Point.scaled(self, numerator: Int, denominator: Int) -> Point {
+  Point { above: @above.scaled(numerator), below: @below.scaled(denominator) }
+}
 
 // Returns p(z) times below^degree, which clears its fractions. The highest power comes first.
 pub spec fn value_at(p: [Int], z: Point) -> Complex { first_terms(p, z, p.size) }
@@ -39,6 +56,28 @@ pub spec fn monomial(z: Point, m: Int, n: Int) -> Complex {
   if m > 0 { return monomial(z, m - 1, n).times(z.above) }
   if n > 0 { return monomial(z, m, n - 1).times(z.below) }
   Complex { re: 1, im: 0 }
+}
+
+pub spec data Margin { factor: Int }
+
+// Whether every root is strictly inside the circle of radius r = numerator / denominator.
+//
+// To say that p is never zero on or outside it would miss the irrational roots, which aren't
+// Points. So this says that |p(r z)| stays above a fixed share of |z|^degree wherever |z| >= 1. A
+// polynomial is continuous, so the same then holds between the Points.
+pub spec fn has_roots_within(p: [Int], numerator: Int, denominator: Int) -> Bool {
+  opaque
+
+  any margin: Margin { keeps_margin(p, numerator, denominator, margin) }
+}
+
+pub spec fn keeps_margin(p: [Int], numerator: Int, denominator: Int, margin: Margin) -> Bool {
+  every z: Point {
+    if z.is_outside() {
+      monomial(z, p.size - 1, 0).norm()
+        <= margin.factor * value_at(p, z.scaled(numerator, denominator)).norm()
+    }
+  }
 }
 
 pub proof fn monomials_multiply(z: Point, m: Int, n: Int, j: Int, k: Int) {
@@ -64,7 +103,7 @@ pub proof fn monomials_multiply(z: Point, m: Int, n: Int, j: Int, k: Int) {
   }
 }
 
-pub proof fn factors_swap(a: Complex, b: Complex, c: Complex) {
+proof fn factors_swap(a: Complex, b: Complex, c: Complex) {
   claim a.times(b).times(c) == a.times(c).times(b)
   claim a.times(b).times(c) == a.times(b.times(c))
 }
@@ -81,4 +120,53 @@ pub proof fn adding_to_a_term(p: [Int], at: Int, amount: Int, z: Point, count: I
     .plus(monomial(z, p.size - 1 - at, at).scaled(if at < count { amount } else { 0 }))
 
   if count > 0 { adding_to_a_term(p, at, amount, z, count - 1) }
+}
+
+pub proof fn norms_multiply(a: Complex, b: Complex) {
+  claim a.times(b).norm() == a.norm() * b.norm()
+}
+
+pub proof fn monomial_grows(z: Point, m: Int, n: Int) {
+  require m >= 0, n >= 0
+  claim monomial(z, m + 1, n) == monomial(z, m, n).times(z.above)
+  claim monomial(z, m, n + 1) == monomial(z, m, n).times(z.below)
+
+  unfold monomial(z, m + 1, n)
+  unfold monomial(z, 0, 1) 2
+  monomials_multiply(z, m, n, 0, 1)
+}
+
+pub proof fn monomial_of_inverse(z: Point, m: Int, n: Int) {
+  require m >= 0, n >= 0
+  decreases m + n
+  claim monomial(z.inverse(), m, n) == monomial(z, n, m)
+
+  if m > 0 {
+    monomial_of_inverse(z, m - 1, n)
+    monomial_grows(z.inverse(), m - 1, n)
+    monomial_grows(z, n, m - 1)
+  } else if n > 0 {
+    monomial_of_inverse(z, m, n - 1)
+    monomial_grows(z.inverse(), m, n - 1)
+    monomial_grows(z, n - 1, m)
+  } else {
+    unfold monomial(z, 0, 0)
+    unfold monomial(z.inverse(), 0, 0)
+  }
+}
+
+pub proof fn monomial_of_scaled(z: Point, a: Int, b: Int, m: Int, n: Int) {
+  require m >= 0, n >= 0
+  decreases m + n
+  claim monomial(z.scaled(a, b), m, n) == monomial(z, m, n).scaled(power(a, m) * power(b, n))
+
+  unfold monomial(z, m, n)
+  unfold monomial(z.scaled(a, b), m, n)
+  if m > 0 {
+    monomial_of_scaled(z, a, b, m - 1, n)
+    prove power(a, m) == a * power(a, m - 1)
+  } else if n > 0 {
+    monomial_of_scaled(z, a, b, m, n - 1)
+    prove power(b, n) == b * power(b, n - 1)
+  }
 }
