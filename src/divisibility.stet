@@ -54,3 +54,36 @@ pub proof fn odd_and_twos_are_coprime(odd: Int, m: Int, bits: Int, n: Int) {
     product_is_multiple(power(2, bits), quotient(half, power(2, bits - 1)), m)
   }
 }
+
+pub proof fn odd_ignores_twos(odd: Int, bits: Int, n: Int) {
+  require odd % 2 == 1
+  claim divides(odd, power(2, bits) * n) == divides(odd, n)
+
+  if divides(odd, n) { multiples_add(odd, power(2, bits), n, 0, n) }
+  if divides(odd, power(2, bits) * n) {
+    odd_and_twos_are_coprime(odd, quotient(power(2, bits) * n, odd), bits, n)
+  }
+}
+
+pub proof fn odd_times_odd(a: Int, b: Int) {
+  require a % 2 == 1, b % 2 == 1
+  claim a * b % 2 == 1
+}
+
+pub proof fn bases_multiply(a: Int, b: Int, n: Int) {
+  decreases max(n, 0)
+  claim power(a * b, n) == power(a, n) * power(b, n)
+
+  if n > 0 { bases_multiply(a, b, n - 1) }
+}
+
+pub proof fn exponents_multiply(base: Int, m: Int, n: Int) {
+  require m >= 0, n >= 0
+  decreases n
+  claim power(power(base, m), n) == power(base, m * n)
+
+  if n > 0 {
+    exponents_multiply(base, m, n - 1)
+    big.exponents_add(base, m, m * (n - 1))
+  }
+}

@@ -58,3 +58,8 @@ pub proof fn is_sound(p: [Int], numerator: Int, denominator: Int) {
 
   unfold has_roots_within(p, numerator, denominator)
 }
+
+// Whether p is `factor` times q.
+pub spec fn is_multiple(p: [Int], factor: Int, q: [Int]) -> Bool {
+  p.size == q.size and every i in 0..p.size { p[i] == factor * q[i] }
+}
