@@ -63,3 +63,23 @@ pub proof fn is_sound(p: [Int], numerator: Int, denominator: Int) {
 pub spec fn is_multiple(p: [Int], factor: Int, q: [Int]) -> Bool {
   p.size == q.size and every i in 0..p.size { p[i] == factor * q[i] }
 }
+
+// Scaling a polynomial doesn't move its roots.
+pub proof fn ignores_scale(p: [Int], factor: Int, q: [Int]) {
+  require factor != 0, is_multiple(p, factor, q)
+  decreases p.size
+  claim passes(p) == passes(q)
+
+  if p.size > 1 {
+    degree = p.size - 1
+    prove every i in 0..degree { step(p)[i] == factor * factor * step(q)[i] } by {
+      prove p[0] * p[i] == factor * factor * q[0] * q[i]
+      prove p[degree] * p[degree - i] == factor * factor * q[degree] * q[degree - i]
+    }
+
+    ignores_scale(step(p), factor * factor, step(q))
+    prove p[0].abs() == factor.abs() * q[0].abs()
+      and p[degree].abs() == factor.abs() * q[degree].abs()
+    prove (p[degree].abs() < p[0].abs()) == (q[degree].abs() < q[0].abs())
+  }
+}
