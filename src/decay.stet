@@ -1,7 +1,9 @@
 // How fast a loop's disturbances die away. Its decay rate is the magnitude of its largest pole.
-import big { Integer }
+import big { Integer, power }
 import ./number { Number, power_of_ten }
+import ./polynomial { has_roots_within, values }
 import ./schur_cohn
+import ./textbook
 
 // The decay rate that a loop has to beat.
 pub data Required { radius: Number } where is_fraction(radius)
@@ -28,14 +30,25 @@ pub type Verdict = passes(bound: Number) | too_slow(bound: Number) | not_stable 
 
 pub fn judge(characteristic: [Integer], required: Required) -> Verdict {
   require characteristic.size > 0
-  claim (result is :passes(_))
-    == (not characteristic[0].is_zero()
-      and schur_cohn.is_stable(characteristic)
-      and is_inside(characteristic, required.radius))
-  claim if result is :passes(rate) | :too_slow(rate) { is_inside(characteristic, rate) }
+  spec p = values(characteristic)
+
+  // The verdict is the textbook test's.
+  claim match result {
+    :ill_posed => p[0] == 0
+    :not_stable => p[0] != 0 and not textbook.passes(p)
+    :too_slow(_) => textbook.passes(p) and not passes_at(p, required.radius)
+    :passes(_) => textbook.passes(p) and passes_at(p, required.radius)
+  }
+
+  // No loop is called stable with a pole on the edge or beyond it, or faster than it is.
+  claim if result is :passes(_) { decays_faster_than(p, required.radius) }
+  claim if result is :passes(rate) | :too_slow(rate) {
+    has_roots_within(p, 1, 1) and decays_faster_than(p, rate)
+  }
 
   if characteristic[0].is_zero() { return :ill_posed }
   if not schur_cohn.is_stable(characteristic) { return :not_stable }
+  proof textbook.is_sound_at_one(p)
   if is_inside(characteristic, required.radius) {
     :passes(bound(characteristic, required.radius))
   } else {
@@ -43,16 +56,42 @@ pub fn judge(characteristic: [Integer], required: Required) -> Verdict {
   }
 }
 
+spec fn passes_at(p: [Int], radius: Number) -> Bool {
+  textbook.passes_within(p, radius.digits.value(), power(10, radius.places))
+}
+
+pub spec fn decays_faster_than(p: [Int], rate: Number) -> Bool {
+  rate.digits.value() > 0 and has_roots_within(p, rate.digits.value(), power(10, rate.places))
+}
+
 // Returns true if every root is strictly inside the circle of this radius.
 pub fn is_inside(polynomial: [Integer], radius: Number) -> Bool {
+  spec p = values(polynomial)
+  claim result == passes_at(p, radius)
+  claim if result { decays_faster_than(p, radius) }
+
+  proof if passes_at(p, radius) {
+    textbook.is_sound(p, radius.digits.value(), power(10, radius.places))
+  }
+
   radius.digits.sign() > 0 and schur_cohn.is_stable(stretch(polynomial, radius))
 }
 
 // Returns a multiple of p(radius z), which moves that circle onto the unit circle.
 fn stretch(polynomial: [Integer], radius: Number) -> List<Integer> {
+  spec p = values(polynomial)
+  spec above = radius.digits.value()
+  spec below = power(10, radius.places)
+  claim values(result) == textbook.stretched(p, above, below)
+
   scale = power_of_ten(radius.places)
   var terms = copy polynomial, rising = Integer.from_int(1), falling = Integer.from_int(1)
   for i in 1..terms.size {
+    invariant rising.value() == power(below, i - 1) and falling.value() == power(above, i - 1)
+    invariant terms.size == p.size and every k in 0..p.size {
+      terms[k].value() == p[k] * power_so_far(below, k, i) * power_so_far(above, p.size - 1 - k, i)
+    }
+
     rising = rising.mul(scale)
     falling = falling.mul(radius.digits)
     terms[i] = terms[i].mul(rising)
@@ -60,6 +99,10 @@ fn stretch(polynomial: [Integer], radius: Number) -> List<Integer> {
   }
 
   terms
+}
+
+spec fn power_so_far(base: Int, exponent: Int, done: Int) -> Int {
+  if exponent < done { power(base, exponent) } else { 1 }
 }
 
 const usual_places = 6

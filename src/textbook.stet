@@ -59,6 +59,16 @@ pub proof fn is_sound(p: [Int], numerator: Int, denominator: Int) {
   unfold has_roots_within(p, numerator, denominator)
 }
 
+pub proof fn is_sound_at_one(p: [Int]) {
+  require passes(p)
+  claim has_roots_within(p, 1, 1)
+
+  prove every i in 0..p.size { power(1, i) == 1 }
+  prove stretched(p, 1, 1) == p
+
+  is_sound(p, 1, 1)
+}
+
 // Whether p is `factor` times q.
 pub spec fn is_multiple(p: [Int], factor: Int, q: [Int]) -> Bool {
   p.size == q.size and every i in 0..p.size { p[i] == factor * q[i] }
