@@ -5,6 +5,8 @@ import ./polynomial { has_roots_within, values }
 import ./schur_cohn
 import ./textbook
 
+part proofs/decay
+
 // The decay rate that a loop has to beat.
 pub data Required { radius: Number } where is_fraction(radius)
 
@@ -46,6 +48,9 @@ pub fn judge(characteristic: [Integer], required: Required) -> Verdict {
     has_roots_within(p, 1, 1) and decays_faster_than(p, rate)
   }
 
+  claim if result is :passes(rate) { is_bound(rate, p, required.radius) }
+  claim if result is :too_slow(rate) { is_bound(rate, p, stability.radius) }
+
   if characteristic[0].is_zero() { return :ill_posed }
   if not schur_cohn.is_stable(characteristic) { return :not_stable }
   proof textbook.is_sound_at_one(p)
@@ -62,6 +67,26 @@ spec fn passes_at(p: [Int], radius: Number) -> Bool {
 
 pub spec fn decays_faster_than(p: [Int], rate: Number) -> Bool {
   rate.digits.value() > 0 and has_roots_within(p, rate.digits.value(), power(10, rate.places))
+}
+
+// Whether the rate is below 1 and within the limit, and is the tightest that has its places.
+spec fn is_bound(rate: Number, p: [Int], limit: Number) -> Bool {
+  (digits, one) = (rate.digits.value(), power(10, rate.places))
+  digits < one
+    and digits * power(10, limit.places) <= limit.digits.value() * one
+    and textbook.passes_within(p, digits, one)
+    and not textbook.passes_within(p, digits - 1, one)
+    and (rate.places == 6 or (rate.places > 6 and not can_show(p, limit, rate.places - 1)))
+}
+
+// Whether the test passes at the highest rate with this many places that a bound may be.
+spec fn can_show(p: [Int], limit: Number, places: Int) -> Bool {
+  textbook.passes_within(p, highest_digits(limit, places), power(10, places))
+}
+
+spec fn highest_digits(limit: Number, places: Int) -> Int {
+  one = power(10, places)
+  min((limit.digits.value() * one).floor_div(power(10, limit.places)), one - 1)
 }
 
 // Returns true if every root is strictly inside the circle of this radius.
@@ -111,51 +136,86 @@ const usual_places = 6
 // where six couldn't show a rate that's below 1 and within `limit`. The roots must be inside
 // `limit`, or the search wouldn't end.
 fn bound(polynomial: [Integer], limit: Number) -> Number {
-  claim is_inside(polynomial, result)
+  claim is_bound(result, values(polynomial), limit)
+  claim decays_faster_than(values(polynomial), result)
 
   // Two exact tests confirm a good guess, where the search would take twenty.
   guess = Number { digits: estimate(polynomial, limit), places: usual_places }
   below = Number { digits: guess.digits.sub_int(1), places: usual_places }
+  proof highest_is_allowed(limit, usual_places, guess.digits.value())
   if is_inside(polynomial, guess) and not is_inside(polynomial, below) { return guess }
 
-  search(polynomial, limit)
+  found = search(polynomial, limit)
+  proof textbook.is_sound(values(polynomial), found.digits.value(), power(10, found.places))
+  found
 }
 
 // Guesses the digits of the bound. The guess is never above `highest_bound`.
 fn estimate(polynomial: [Integer], limit: Number) -> Integer {
-  bisect(Integer.from_int(0), highest_bound(limit, usual_places), digits => {
+  claim result.value() <= highest_digits(limit, usual_places)
+
+  var low = Integer.from_int(0), high = highest_bound(limit, usual_places)
+  while halfway(low, high) is some(middle) {
+    invariant high.value() <= highest_digits(limit, usual_places)
+
     // Poles often lie exactly on a round radius, where an inexact test would be a toss-up.
-    just_inside = Number { digits: digits.mul_int(10_000).sub_int(1), places: usual_places + 4 }
-    schur_cohn.seems_stable(stretch(polynomial, just_inside))
-  })
+    just_inside = Number { digits: middle.mul_int(10_000).sub_int(1), places: usual_places + 4 }
+    if schur_cohn.seems_stable(stretch(polynomial, just_inside)) {
+      high = middle
+    } else {
+      low = middle
+    }
+  }
+
+  high
 }
 
 // Finds the bound by exact tests alone.
 fn search(polynomial: [Integer], limit: Number) -> Number {
-  claim is_inside(polynomial, result)
+  claim is_bound(result, values(polynomial), limit)
 
   places = places_needed(polynomial, limit)
-  digits = bisect(
-    if places == usual_places {
-      Integer.from_int(0)
+  spec (p, one) = (values(polynomial), power(10, places))
+  var low = Integer.from_int(0), high = highest_bound(limit, places)
+  if places > usual_places {
+    low = highest_bound(limit, places - 1).mul_int(10)
+    proof one_place_fewer(p, limit, places)
+  }
+
+  while halfway(low, high) is some(middle) {
+    invariant low.value() < high.value() <= highest_digits(limit, places)
+    invariant textbook.passes_within(p, high.value(), one)
+    invariant not textbook.passes_within(p, low.value(), one)
+
+    if is_inside(polynomial, Number { digits: middle, places }) {
+      high = middle
     } else {
-      highest_bound(limit, places - 1).mul_int(10)
-    },
-    highest_bound(limit, places),
-    middle => is_inside(polynomial, Number { digits: middle, places }),
-  )
-  Number { digits, places }
+      low = middle
+    }
+  }
+
+  proof highest_is_allowed(limit, places, high.value())
+  Number { digits: high, places }
 }
 
 // Returns the fewest places, from six up, that can show a bound. A wide word can put a pole
 // thousands of places from the edge, so this doubles them and then halves the gap.
 fn places_needed(polynomial: [Integer], limit: Number) -> Size {
-  claim has_bound(polynomial, limit, result)
+  spec p = values(polynomial)
+  claim result >= usual_places and can_show(p, limit, result)
+  claim result == usual_places or not can_show(p, limit, result - 1)
 
   var too_few: Size = usual_places - 1, enough: Size = usual_places
-  while not has_bound(polynomial, limit, enough) { (too_few, enough) = (enough, 2 * enough) }
+  while not has_bound(polynomial, limit, enough) {
+    invariant usual_places - 1 <= too_few < enough
+    invariant too_few < usual_places or not can_show(p, limit, too_few)
+
+    (too_few, enough) = (enough, 2 * enough)
+  }
+
   while enough - too_few > 1 {
-    invariant has_bound(polynomial, limit, enough)
+    invariant usual_places - 1 <= too_few < enough and can_show(p, limit, enough)
+    invariant too_few < usual_places or not can_show(p, limit, too_few)
 
     middle = (too_few + enough) / 2
     if has_bound(polynomial, limit, middle) { enough = middle } else { too_few = middle }
@@ -165,27 +225,28 @@ fn places_needed(polynomial: [Integer], limit: Number) -> Size {
 }
 
 fn has_bound(polynomial: [Integer], limit: Number, places: Size) -> Bool {
+  claim result == can_show(values(polynomial), limit, places)
+
   is_inside(polynomial, Number { digits: highest_bound(limit, places), places })
 }
 
-// Returns the first number above `low` that's enough, taking it as given that `high` is.
-fn bisect(take low: Integer, take high: Integer, is_enough: fn(Integer) -> Bool) -> Integer {
-  claim result == old high or is_enough(result)
-
-  while high.sub(low).compare(Integer.from_int(1)) > 0 {
-    invariant high == old high or is_enough(high)
-
-    middle = low.add(high).shr(1)
-    if is_enough(middle) { high = middle } else { low = middle }
+// Returns none if no whole number lies between the two.
+fn halfway(low: Integer, high: Integer) -> Integer? {
+  claim match result {
+    some(middle) => low.value() < middle.value() < high.value()
+    none => high.value() <= low.value() + 1
   }
 
-  high
+  if high.sub(low).compare(Integer.from_int(1)) > 0 { low.add(high).shr(1) } else { none }
 }
 
 // Returns the digits of the largest number with this many places that's below 1 and within `limit`.
 fn highest_bound(limit: Number, places: Size) -> Integer {
+  claim result.value() == highest_digits(limit, places)
+
   one = power_of_ten(places)
   digits = limit.digits.mul(one).div_rounded(power_of_ten(limit.places), :floor)
     else panic("a power of ten isn't 0")
-  if digits == one { one.sub_int(1) } else { digits }
+  proof rounds_down(digits.value(), limit.digits.value() * one.value(), power(10, limit.places))
+  if digits.compare(one) >= 0 { one.sub_int(1) } else { digits }
 }

@@ -1,5 +1,6 @@
 // The Schur-Cohn test as a textbook gives it, and why it's sound. None of this runs.
 import big { power }
+import ./divisibility
 import ./polynomial { Complex, Margin, Point, first_terms, has_roots_within, monomial, value_at }
 
 part proofs/textbook
@@ -92,4 +93,21 @@ pub proof fn ignores_scale(p: [Int], factor: Int, q: [Int]) {
       and p[degree].abs() == factor.abs() * q[degree].abs()
     prove (p[degree].abs() < p[0].abs()) == (q[degree].abs() < q[0].abs())
   }
+}
+
+// It doesn't matter how the radius is written.
+pub proof fn ignores_common_factor(p: [Int], numerator: Int, denominator: Int, factor: Int) {
+  require factor > 0
+  claim passes_within(p, factor * numerator, factor * denominator)
+    == passes_within(p, numerator, denominator)
+
+  (larger, smaller) =
+    (stretched(p, factor * numerator, factor * denominator), stretched(p, numerator, denominator))
+  prove every i in 0..p.size { larger[i] == power(factor, p.size - 1) * smaller[i] } by {
+    divisibility.bases_multiply(factor, denominator, i)
+    divisibility.bases_multiply(factor, numerator, p.size - 1 - i)
+    big.exponents_add(factor, i, p.size - 1 - i)
+  }
+
+  ignores_scale(larger, power(factor, p.size - 1), smaller)
 }
