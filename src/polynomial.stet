@@ -58,6 +58,10 @@ pub spec fn monomial(z: Point, m: Int, n: Int) -> Complex {
   Complex { re: 1, im: 0 }
 }
 
+pub spec fn is_root(p: [Int], z: Point) -> Bool {
+  z.above.norm() + z.below.norm() > 0 and value_at(p, z) == Complex { re: 0, im: 0 }
+}
+
 pub spec data Margin { factor: Int }
 
 // Whether every root is strictly inside the circle of radius r = numerator / denominator.
@@ -77,6 +81,35 @@ pub spec fn keeps_margin(p: [Int], numerator: Int, denominator: Int, margin: Mar
       monomial(z, p.size - 1, 0).norm()
         <= margin.factor * value_at(p, z.scaled(numerator, denominator)).norm()
     }
+  }
+}
+
+// That does rule out a root on the unit circle or beyond it.
+pub proof fn has_no_root_outside(p: [Int]) {
+  require has_roots_within(p, 1, 1)
+  claim every z: Point {
+    if z.is_outside() { not is_root(p, z) }
+  }
+
+  unfold has_roots_within(p, 1, 1)
+  prove every z: Point {
+    if z.is_outside() { not is_root(p, z) }
+  } by {
+    prove z.scaled(1, 1) == z
+    power_is_not_zero(z, max(p.size - 1, 0))
+    unfold monomial(z, -1, 0)
+  }
+}
+
+proof fn power_is_not_zero(z: Point, m: Int) {
+  require m >= 0
+  decreases m
+  claim if m == 0 or z.above.norm() > 0 { monomial(z, m, 0).norm() > 0 }
+
+  unfold monomial(z, m, 0)
+  if m > 0 {
+    power_is_not_zero(z, m - 1)
+    norms_multiply(monomial(z, m - 1, 0), z.above)
   }
 }
 

@@ -4,7 +4,8 @@ import parallel
 import ./decay { Required, Verdict }
 import ./design { Design }
 import ./fixed_point { Rounded, Width }
-import ./transfer
+import ./polynomial { Point, is_root, values }
+import ./transfer { Transfer }
 
 pub type Outcome = overflows | tested(rounded: Rounded, verdict: Verdict)
 pub data Trial { width: Width, outcome: Outcome }
@@ -28,10 +29,29 @@ fn try_width(given: Design, width: Width, required: Required) -> Trial {
       and verdict == decay.judge(transfer.characteristic(rounded.controller, given.plant), required)
   }
 
+  // An unstable pole of either part is never hidden by a zero of the other.
+  claim if result.outcome is :tested(rounded, :passes(_) | :too_slow(_)) {
+    every z: Point {
+      if z.is_outside() {
+        not cancels(rounded.controller, given.plant, z)
+          and not cancels(given.plant, rounded.controller, z)
+      }
+    }
+  }
+
   rounded = fixed_point.round(given.controller, width)
     else return Trial { width, outcome: :overflows }
-  verdict = decay.judge(transfer.characteristic(rounded.controller, given.plant), required)
+  characteristic = transfer.characteristic(rounded.controller, given.plant)
+  verdict = decay.judge(characteristic, required)
+  proof if verdict is :passes(_) | :too_slow(_) {
+    polynomial.has_no_root_outside(values(characteristic))
+  }
+
   Trial { width, outcome: :tested(rounded, verdict) }
+}
+
+spec fn cancels(first: Transfer, second: Transfer, z: Point) -> Bool {
+  is_root(values(first.numerator), z) and is_root(values(second.denominator), z)
 }
 
 // Returns the narrowest trial that passes.
