@@ -39,9 +39,53 @@ pub fn Number.scaled(self, places: Size) -> Integer {
 
 pub Number is Shown {
   fn text(self) -> Text {
+    claim result == written(self)
+
     sign = if @digits.negative { "-" } else { "" }
     padded = @digits.magnitude.decimal().pad_start(@places + 1, '0')
     point = padded.size - @places
+    proof digits_are_characters(@digits.magnitude.value())
+    prove sign.bytes + padded.bytes == zero_padded(@digits.value(), @places + 1 + sign.size)
     if @places == 0 { "{sign}{padded}" } else { "{sign}{padded[..point]}.{padded[point..]}" }
   }
+}
+
+pub spec fn written(number: Number) -> [u8] {
+  digits = number.digits.value()
+  padded = zero_padded(digits, number.places + if digits < 0 { 2 } else { 1 })
+  point = padded.size - number.places
+  if number.places == 0 { padded } else { padded[..point] + "." + padded[point..] }
+}
+
+// What's printed is the number itself: its digits, with a point before the last `places` of them.
+pub proof fn is_written_exactly(number: Number) {
+  spec text = written(number)
+  spec point = text.size - number.places - 1
+  claim if number.places == 0 {
+    parsed_int(text) == some(number.digits.value())
+  } else {
+    point > 0
+      and text[point] == '.'
+      and parsed_int(text[..point] + text[point + 1..]) == some(number.digits.value())
+  }
+
+  digits = number.digits.value()
+  width = number.places + if digits < 0 { 2 } else { 1 }
+  int_reads_back(digits, width)
+  if number.places > 0 {
+    prove text[..point] + text[point + 1..] == zero_padded(digits, width)
+  }
+}
+
+proof fn digits_are_characters(n: Int) {
+  require n >= 0
+  claim signed_decimal(n).char_count() == signed_decimal(n).size
+
+  int_reads_back(n, 0)
+  bytes_are_characters(signed_decimal(n))
+}
+
+proof fn bytes_are_characters(ascii: [u8]) {
+  require every byte in ascii { byte < 0x80 }
+  claim ascii.char_count() == ascii.size
 }
