@@ -6,6 +6,7 @@ import io
 import system
 import ./decay { Required }
 import ./design { Design }
+import ./fixed_point { Width }
 import ./report
 import ./sweep
 import ./transfer
@@ -42,12 +43,27 @@ fn main() -> u8 {
     return io.report(2, "loopbits: {system.unquoted_line(e.message)}")
   }
 
-  unrounded = decay.judge(transfer.characteristic(given.controller, given.plant), options.decay)
-  trials = sweep.try_widths(given, options.widths.list, options.decay)
-  best = sweep.recommend(trials)
-  io.write_stdout(report.render(options.decay, unrounded, trials, best)) catch e {
-    return io.report(3, "loopbits: the output is incomplete: {e}")
+  answer(given, options.widths.list, options.decay) catch e {
+    io.report(3, "loopbits: the output is incomplete: {e}")
+  }
+}
+
+// Prints the report, and returns the exit code.
+fn answer(given: Design, tried: [Width], required: Required) -> u8 {
+  spec all_trials = sweep.try_widths(given, tried, required)
+  spec exact = decay.judge(transfer.characteristic(given.controller, given.plant), required)
+  claim if succeeds {
+    io.printed() is some(text)
+      and report.is_report(text, required, exact, all_trials, sweep.recommend(all_trials))
   }
 
+  claim if succeeds {
+    result == if any trial in all_trials { trial.passes() } { 0 } else { 1 }
+  }
+
+  unrounded = decay.judge(transfer.characteristic(given.controller, given.plant), required)
+  trials = sweep.try_widths(given, tried, required)
+  best = sweep.recommend(trials)
+  io.write_stdout(report.render(required, unrounded, trials, best))
   if best is none { 1 } else { 0 }
 }
