@@ -38,3 +38,25 @@ test "a damaged file is read or refused" (position: u16, new_byte: u8?) {
   if new_byte is some(byte) { input[index] = byte } else { input.truncate(index) }
   expect not refusal(input.utf8_lossy()).is_empty()
 }
+
+type Terms = List<i16> where 1 <= it.size <= 6
+
+fn listed(terms: [i16], separator: Str) -> Text {
+  "[{terms.map(term => "{term}").join(separator)}]"
+}
+
+test "each coefficient keeps its place" (first: Terms, second: Terms) {
+  (separator, is_plant_first) = (each(" ", ",", " ,\n", " # [9]\n"), each(false, true))
+  (controller_below, plant_below) = ([i16(7)] + first, [i16(-3)] + second)
+  lines = [
+    "controller = {listed(first, separator)} / {listed(controller_below, separator)}",
+    "plant = {listed(second, separator)} / {listed(plant_below, separator)}",
+  ]
+  design = parse((if is_plant_first { lines.reversed() } else { copy lines[..] }).join("\n"))
+
+  for (found, lead, terms) in [(design.controller, 7, first), (design.plant, -3, second)] {
+    wholes = terms.map(term => Int(term))
+    expect found.numerator == integers([0] + wholes)
+    expect found.denominator == integers([lead] + wholes)
+  }
+}

@@ -15,15 +15,26 @@ pub table Problem | message: Str {
 }
 
 pub fn parse(text: Str) -> Number {
-  written = decimal.split(text) else fail Problem.malformed
-  if written.exponent.abs() > max_exponent { fail Problem.exponent }
+  claim succeeds == (decimal.split(text) is some(parts) and parts.exponent.abs() <= 9999)
+  claim if succeeds and decimal.split(text) is some(parts) { has_value_of(result, parts) }
 
-  (significant, scale) = written.significant()
+  parts = decimal.split(text) else fail Problem.malformed
+  if parts.exponent.abs() > max_exponent { fail Problem.exponent }
+
+  (significant, scale) = parts.significant()
   if significant.is_empty() { return Number { digits: Integer.from_int(0), places: 0 } }
 
   magnitude = big.Nat.parse_decimal(significant, system.no_limit) else panic("they're all digits")
-  digits = Integer.from_sign_and_magnitude(written.is_negative, magnitude)
+  digits = Integer.from_sign_and_magnitude(parts.is_negative, magnitude)
   Number { digits: digits.mul(power_of_ten(max(scale, 0))), places: max(-scale, 0) }
+}
+
+// Whether the number is exactly the significant digits times their power of ten.
+spec fn has_value_of(number: Number, parts: decimal.Written) -> Bool {
+  (significant, scale) = parts.significant()
+  signed = value_of_digits(significant, 10) * if parts.is_negative { -1 } else { 1 }
+  number.digits.value() * big.power(10, max(-scale, 0))
+    == signed * big.power(10, max(scale, 0)) * big.power(10, number.places)
 }
 
 pub fn power_of_ten(exponent: Size) -> Integer { Integer.from_int(10).pow(exponent) }

@@ -29,3 +29,29 @@ test "a printed number reads back with the same value" (digits: Int, places: u8)
   number = Number { digits: Integer.from_int(digits), places }
   expect parse("{number}").scaled(places) == number.digits
 }
+
+type Digit = zero | other(u8)  // Runs of zeros are what a reader trims, so they're made common.
+type Exponent = Int where -50 <= it <= 50
+
+fn spelled(digits: [Digit]) -> Text {
+  digits.map(digit => if digit is :other(n) { "{n}" } else { "0" }).join("")
+}
+
+test "every spelling has the value of its digits" (
+  whole: List<Digit>,
+  fraction: List<Digit>,
+  exponent: Exponent,
+) {
+  (sign, mark) = (each("", "+", "-"), each("e", "E"))
+  (before, after) = (spelled(whole), spelled(fraction))
+  text = "{sign}{before}.{after}{mark}{exponent}"
+  if before.is_empty() and after.is_empty() {
+    expect parse(text) fails :malformed
+    return
+  }
+
+  var expected = Integer.from_int(0)
+  for digit in (before + after).bytes { expected = expected.mul_int(10).add_int(digit - '0') }
+  for _ in 0..50 + exponent { expected = expected.mul_int(10) }
+  expect parse(text).scaled(after.size + 50) == if sign == "-" { expected.neg() } else { expected }
+}
