@@ -142,7 +142,6 @@ fn bound(polynomial: [Integer], limit: Number) -> Number {
   // Two exact tests confirm a good guess, where the search would take twenty.
   guess = Number { digits: estimate(polynomial, limit), places: usual_places }
   below = Number { digits: guess.digits.sub_int(1), places: usual_places }
-  proof highest_is_allowed(limit, usual_places, guess.digits.value())
   if is_inside(polynomial, guess) and not is_inside(polynomial, below) { return guess }
 
   found = search(polynomial, limit)
@@ -156,8 +155,6 @@ fn estimate(polynomial: [Integer], limit: Number) -> Integer {
 
   var low = Integer.from_int(0), high = highest_bound(limit, usual_places)
   while halfway(low, high) is some(middle) {
-    invariant high.value() <= highest_digits(limit, usual_places)
-
     // Poles often lie exactly on a round radius, where an inexact test would be a toss-up.
     just_inside = Number { digits: middle.mul_int(10_000).sub_int(1), places: usual_places + 4 }
     if schur_cohn.seems_stable(stretch(polynomial, just_inside)) {
@@ -184,6 +181,8 @@ fn search(polynomial: [Integer], limit: Number) -> Number {
 
   while halfway(low, high) is some(middle) {
     invariant low.value() < high.value() <= highest_digits(limit, places)
+
+    // The test passes at one end and fails at the other, so they close in on a tight bound.
     invariant textbook.passes_within(p, high.value(), one)
     invariant not textbook.passes_within(p, low.value(), one)
 
@@ -194,7 +193,6 @@ fn search(polynomial: [Integer], limit: Number) -> Number {
     }
   }
 
-  proof highest_is_allowed(limit, places, high.value())
   Number { digits: high, places }
 }
 
@@ -208,7 +206,6 @@ fn places_needed(polynomial: [Integer], limit: Number) -> Size {
   var too_few: Size = usual_places - 1, enough: Size = usual_places
   while not has_bound(polynomial, limit, enough) {
     invariant usual_places - 1 <= too_few < enough
-    invariant too_few < usual_places or not can_show(p, limit, too_few)
 
     (too_few, enough) = (enough, 2 * enough)
   }

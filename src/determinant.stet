@@ -63,18 +63,14 @@ pub proof fn condensation(
 
   if rows.size == 0 {
     of_one_entry(entry, pivot, pivot)
-    prove rows + [pivot] == [pivot] and columns + [pivot] == [pivot]
   } else {
     (size, rest, wider) = (rows.size, rows[1..] + [pivot], columns + [pivot])
     condensed_terms(reduced, scale, entry, pivot, rows, columns, size)
     repeated_row(entry, pivot, rows[1..], wider)
     corner = sign(size) * determinant(entry, rest, wider.without(size))
-    prove (rows + [pivot])[1..] == rest
     prove expansion(entry, pivot, rest, wider, size) == -entry(pivot, pivot) * corner
     prove determinant(entry, rows + [pivot], wider)
       == expansion(entry, rows[0], rest, wider, size) + entry(rows[0], pivot) * corner
-    prove power(entry(pivot, pivot), size)
-      == entry(pivot, pivot) * power(entry(pivot, pivot), size - 1)
     prove determinant(reduced, rows, columns)
       == expansion(reduced, rows[0], rows[1..], columns, size)
   }

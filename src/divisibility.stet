@@ -10,8 +10,6 @@ pub spec fn divides(divisor: Int, n: Int) -> Bool {
 pub proof fn product_is_multiple(divisor: Int, times: Int, n: Int) {
   require divisor > 0, n == times * divisor
   claim divides(divisor, n)
-
-  big.congruent_by_multiple(n, 0, times, divisor)
 }
 
 // Returns n / divisor, where that leaves no remainder.
@@ -23,20 +21,6 @@ pub spec fn quotient(n: Int, divisor: Int) -> Int {
   if divisor > 0 { n / divisor } else { 0 }
 }
 
-pub proof fn multiples_add(divisor: Int, j: Int, m: Int, k: Int, n: Int) {
-  require divides(divisor, m), divides(divisor, n)
-  claim divides(divisor, j * m + k * n)
-
-  product_is_multiple(divisor, j * quotient(m, divisor) + k * quotient(n, divisor), j * m + k * n)
-}
-
-pub proof fn factor_divides(factor: Int, other: Int, n: Int) {
-  require factor > 0, divides(factor * other, n)
-  claim divides(factor, n)
-
-  product_is_multiple(factor, other * quotient(n, factor * other), n)
-}
-
 // An odd number shares no factor with a power of two. So if m odd == n 2^bits, each of them divides
 // the other side's cofactor.
 pub proof fn odd_and_twos_are_coprime(odd: Int, m: Int, bits: Int, n: Int) {
@@ -44,14 +28,9 @@ pub proof fn odd_and_twos_are_coprime(odd: Int, m: Int, bits: Int, n: Int) {
   decreases max(bits, 0)
   claim divides(power(2, bits), m) and divides(odd, n)
 
-  if bits <= 0 {
-    product_is_multiple(1, m, m)
-    product_is_multiple(odd, m, n)
-  } else {
-    prove m == 2 * (n * power(2, bits - 1) - m * (odd / 2))
+  if bits > 0 {
     half = n * power(2, bits - 1) - m * (odd / 2)
     odd_and_twos_are_coprime(odd, half, bits - 1, n)
-    product_is_multiple(power(2, bits), quotient(half, power(2, bits - 1)), m)
   }
 }
 
@@ -59,15 +38,9 @@ pub proof fn odd_ignores_twos(odd: Int, bits: Int, n: Int) {
   require odd % 2 == 1
   claim divides(odd, power(2, bits) * n) == divides(odd, n)
 
-  if divides(odd, n) { multiples_add(odd, power(2, bits), n, 0, n) }
   if divides(odd, power(2, bits) * n) {
     odd_and_twos_are_coprime(odd, quotient(power(2, bits) * n, odd), bits, n)
   }
-}
-
-pub proof fn odd_times_odd(a: Int, b: Int) {
-  require a % 2 == 1, b % 2 == 1
-  claim a * b % 2 == 1
 }
 
 pub proof fn bases_multiply(a: Int, b: Int, n: Int) {

@@ -40,8 +40,6 @@ pub fn ratios(first: Integer, second: Integer, divisor: Nat, operand_bits: Size)
   growth = factor_bits - divisor.bit_length() + 1
   precision = max(operand_bits + growth, 0) + check_bits
   inverse = invert(divisor, precision)
-  proof residue_of_ratio(first.magnitude.value(), divisor.value(), inverse.value(), precision)
-  proof residue_of_ratio(second.magnitude.value(), divisor.value(), inverse.value(), precision)
   (
     Ratio {
       negative: first.negative,
@@ -87,7 +85,6 @@ pub fn Ratio.times(self, operand: Integer) -> Integer {
 fn low_product(a: Nat, b: Nat, bits: Size) -> Nat {
   claim result.value() == a.value() * b.value() % power(2, bits)
 
-  proof remainders_multiply(a.value(), b.value(), power(2, bits))
   a.low_bits(bits).mul(b.low_bits(bits)).low_bits(bits)
 }
 
@@ -131,7 +128,6 @@ fn negated(n: Nat, bits: Size) -> List<u64> {
   var limbs = n.low_limbs(bits.ceil_div(64)), carry = true
   spec start = limbs
   for i, edit limb in limbs {
-    invariant limbs.size == start.size and limbs[i..] == start[i..]
     invariant limbs_value(limbs[..i]) + limbs_value(start[..i])
       == if carry { 0 } else { place_value(2 * i) }
 
@@ -141,7 +137,6 @@ fn negated(n: Nat, bits: Size) -> List<u64> {
     proof {
       big.value_after_push(done, limb)
       big.prefix_value_step(start, i)
-      big.limb_place_value(i)
     }
   }
 

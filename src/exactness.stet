@@ -52,7 +52,6 @@ pub proof fn holds_at_the_start(p: [Int]) {
     every column in 1..p.size { divides(factor(1, 1, count), minor(p, count, column)) }
   } by {
     prove power(1, count) == 1
-    divisibility.product_is_multiple(1, minor(p, count, column), minor(p, count, column))
   }
 }
 
@@ -64,11 +63,7 @@ pub proof fn step_has_no_remainder(p: [Int], divisor: Int, next_divisor: Int) {
   prove every at in 0..p.size - 1 { divides(divisor, step(p)[at]) } by {
     (degree, column) = (p.size - 1, p.size - 1 - at)
     matrix.of_one_entry((i, j) => entry(p, i, j), degree, column)
-    prove last(p, 1) == [degree] and [column] + last(p, 0) == [column]
-    unfold minor(p, 0, column)
-    unfold entry(p, degree, column) 2
     prove minor(p, 0, column) == step(p)[at]
-    prove factor(divisor, next_divisor, 0) == divisor
   }
 }
 
@@ -79,7 +74,6 @@ pub proof fn holds_after_a_step(p: [Int], divisor: Int, next_divisor: Int, next:
   require next.size > 0, next[0] != 0, divides(lead, next[0])
   claim can_divide(next, next_divisor, lead)
 
-  unfold can_divide(p, divisor, next_divisor)
   share = quotient(next[0], lead)
   prove every count in 0..next.size - 1 {
     every column in 1..next.size {
@@ -90,8 +84,6 @@ pub proof fn holds_after_a_step(p: [Int], divisor: Int, next_divisor: Int, next:
     times = quotient(minor(p, count + 1, column), factor(divisor, next_divisor, count + 1))
     divisors_cancel(minor(next, count, column), times, divisor, next_divisor, lead, share, count)
   }
-
-  unfold can_divide(next, next_divisor, lead)
 }
 
 // Powers of two make no difference, as the divisors are odd.
@@ -124,7 +116,4 @@ pub proof fn holds_after_a_shift(
       minor(shifted, count, column),
     )
   }
-
-  unfold can_divide(p, divisor, next_divisor)
-  unfold can_divide(shifted, divisor, next_divisor)
 }

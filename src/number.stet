@@ -79,20 +79,12 @@ pub proof fn is_written_exactly(number: Number) {
       and text[point] == '.'
       and parsed_int(text[..point] + text[point + 1..]) == some(number.digits.value())
   }
-
-  digits = number.digits.value()
-  width = number.places + if digits < 0 { 2 } else { 1 }
-  int_reads_back(digits, width)
-  if number.places > 0 {
-    prove text[..point] + text[point + 1..] == zero_padded(digits, width)
-  }
 }
 
 proof fn digits_are_characters(n: Int) {
   require n >= 0
   claim signed_decimal(n).char_count() == signed_decimal(n).size
 
-  int_reads_back(n, 0)
   bytes_are_characters(signed_decimal(n))
 }
 

@@ -91,13 +91,10 @@ pub proof fn has_no_root_outside(p: [Int]) {
     if z.is_outside() { not is_root(p, z) }
   }
 
-  unfold has_roots_within(p, 1, 1)
   prove every z: Point {
     if z.is_outside() { not is_root(p, z) }
   } by {
-    prove z.scaled(1, 1) == z
     power_is_not_zero(z, max(p.size - 1, 0))
-    unfold monomial(z, -1, 0)
   }
 }
 
@@ -106,7 +103,6 @@ proof fn power_is_not_zero(z: Point, m: Int) {
   decreases m
   claim if m == 0 or z.above.norm() > 0 { monomial(z, m, 0).norm() > 0 }
 
-  unfold monomial(z, m, 0)
   if m > 0 {
     power_is_not_zero(z, m - 1)
     norms_multiply(monomial(z, m - 1, 0), z.above)
@@ -118,27 +114,13 @@ pub proof fn monomials_multiply(z: Point, m: Int, n: Int, j: Int, k: Int) {
   decreases m + n + j + k
   claim monomial(z, m + j, n + k) == monomial(z, m, n).times(monomial(z, j, k))
 
-  unfold monomial(z, m + j, n + k)
   if m > 0 {
-    unfold monomial(z, m, n)
     monomials_multiply(z, m - 1, n, j, k)
-    factors_swap(monomial(z, m - 1, n), z.above, monomial(z, j, k))
   } else if j > 0 {
-    unfold monomial(z, j, k)
     monomials_multiply(z, m, n, j - 1, k)
-    factors_swap(monomial(z, m, n), monomial(z, j - 1, k), z.above)
   } else if k > 0 {
-    unfold monomial(z, j, k)
     monomials_multiply(z, m, n, j, k - 1)
-    factors_swap(monomial(z, m, n), monomial(z, j, k - 1), z.below)
-  } else {
-    unfold monomial(z, j, k)
   }
-}
-
-proof fn factors_swap(a: Complex, b: Complex, c: Complex) {
-  claim a.times(b).times(c) == a.times(c).times(b)
-  claim a.times(b).times(c) == a.times(b.times(c))
 }
 
 pub proof fn zeros_have_no_value(p: [Int], z: Point, count: Int) {
@@ -163,10 +145,6 @@ pub proof fn monomial_grows(z: Point, m: Int, n: Int) {
   require m >= 0, n >= 0
   claim monomial(z, m + 1, n) == monomial(z, m, n).times(z.above)
   claim monomial(z, m, n + 1) == monomial(z, m, n).times(z.below)
-
-  unfold monomial(z, m + 1, n)
-  unfold monomial(z, 0, 1) 2
-  monomials_multiply(z, m, n, 0, 1)
 }
 
 pub proof fn monomial_of_inverse(z: Point, m: Int, n: Int) {
@@ -176,15 +154,9 @@ pub proof fn monomial_of_inverse(z: Point, m: Int, n: Int) {
 
   if m > 0 {
     monomial_of_inverse(z, m - 1, n)
-    monomial_grows(z.inverse(), m - 1, n)
     monomial_grows(z, n, m - 1)
   } else if n > 0 {
     monomial_of_inverse(z, m, n - 1)
-    monomial_grows(z.inverse(), m, n - 1)
-    monomial_grows(z, n - 1, m)
-  } else {
-    unfold monomial(z, 0, 0)
-    unfold monomial(z.inverse(), 0, 0)
   }
 }
 
@@ -197,9 +169,7 @@ pub proof fn monomial_of_scaled(z: Point, a: Int, b: Int, m: Int, n: Int) {
   unfold monomial(z.scaled(a, b), m, n)
   if m > 0 {
     monomial_of_scaled(z, a, b, m - 1, n)
-    prove power(a, m) == a * power(a, m - 1)
   } else if n > 0 {
     monomial_of_scaled(z, a, b, m, n - 1)
-    prove power(b, n) == b * power(b, n - 1)
   }
 }

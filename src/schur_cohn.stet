@@ -33,9 +33,11 @@ pub fn is_stable(polynomial: [Integer]) -> Bool {
   while row.size > 1 {
     invariant 0 < row.size <= polynomial.size and row[0].value() != 0
     invariant passes(values(row)) == passes(values(polynomial))
-    invariant can_divide(values(row), divisor.value(), next_divisor) and divisor.value() % 2 == 1
     invariant next_divisor
       == if row.size < polynomial.size { odd_factor(row[0].value().abs()) } else { divisor.value() }
+
+    // Neither this step's division nor a later one leaves a remainder.
+    invariant can_divide(values(row), divisor.value(), next_divisor) and divisor.value() % 2 == 1
 
     if row[row.size - 1].magnitude.compare(row[0].magnitude) >= 0 { return false }
     proof step_leads_above_zero(values(row))
@@ -71,7 +73,6 @@ fn next_row(row: [Integer], divisor: Nat) -> List<Integer> {
   first = for_sums.times(row[0].add(row[degree]))
   proof first_term_divides(p, divisor.value(), first.value())
   next[0] = first.shl(1)  // Its mirror is zero, and is dropped.
-  prove power(2, 1) == 2
   for i in 1..degree / 2 + 1 {
     invariant next.size == degree and every k in 0..degree {
       if k < i or k > degree - i { next[k].value() == 2 * exact[k] }
@@ -114,7 +115,6 @@ fn without_common_twos(row: [Integer]) -> List<Integer> {
     shift_is_exact(row[i].value(), power(2, twos), shifted[i].value())
   }
 
-  prove is_multiple(values(row), power(2, twos), values(shifted))
   shifted
 }
 
@@ -156,8 +156,6 @@ fn twos_in(n: Nat) -> Size? {
   }
 
   for i, limb in n.limbs {
-    invariant big.limbs_value(n.limbs[..i]) == 0
-
     if limb != 0 {
       proof first_limb_has_the_twos(n.limbs, i, limb.trailing_zeros())
       return 64 * i + limb.trailing_zeros()

@@ -56,8 +56,6 @@ pub proof fn is_sound(p: [Int], numerator: Int, denominator: Int) {
       stretching_moves_the_point(p, numerator, denominator, z, p.size)
     }
   }
-
-  unfold has_roots_within(p, numerator, denominator)
 }
 
 pub proof fn is_sound_at_one(p: [Int]) {
@@ -65,7 +63,6 @@ pub proof fn is_sound_at_one(p: [Int]) {
   claim has_roots_within(p, 1, 1)
 
   prove every i in 0..p.size { power(1, i) == 1 }
-  prove stretched(p, 1, 1) == p
 
   is_sound(p, 1, 1)
 }
@@ -83,15 +80,10 @@ pub proof fn ignores_scale(p: [Int], factor: Int, q: [Int]) {
 
   if p.size > 1 {
     degree = p.size - 1
-    prove every i in 0..degree { step(p)[i] == factor * factor * step(q)[i] } by {
-      prove p[0] * p[i] == factor * factor * q[0] * q[i]
-      prove p[degree] * p[degree - i] == factor * factor * q[degree] * q[degree - i]
-    }
 
     ignores_scale(step(p), factor * factor, step(q))
     prove p[0].abs() == factor.abs() * q[0].abs()
       and p[degree].abs() == factor.abs() * q[degree].abs()
-    prove (p[degree].abs() < p[0].abs()) == (q[degree].abs() < q[0].abs())
   }
 }
 

@@ -43,7 +43,6 @@ pub fn Transfer.from_decimals(numerator: [Number], denominator: [Number]) -> Tra
   }
 
   prove is_scaled(scaled.numerator, numerator, places)
-  prove is_scaled(scaled.denominator, denominator, places)
   scaled
 }
 
@@ -105,11 +104,7 @@ fn add_product(edit sum: [Integer], left: [Integer], right: [Integer]) {
 
   spec (start, p, q) = (values(sum), values(left), values(right))
   for i, a in left {
-    invariant has_products(values(sum), start, p, q, i, 0)
-
     for j, b in right {
-      invariant has_products(values(sum), start, p, q, i, j)
-
       spec before = values(sum)
       sum[i + j] = sum[i + j].add(a.mul(b))
       proof next_product(before, values(sum), start, p, q, i, j)

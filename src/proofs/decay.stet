@@ -1,18 +1,6 @@
 // Why the search for a bound starts from a rate that's too low and one that's allowed.
 part of decay
 
-proof fn highest_is_allowed(limit: Number, places: Int, digits: Int) {
-  require digits <= highest_digits(limit, places)
-  claim digits < power(10, places)
-  claim digits * power(10, limit.places) <= limit.digits.value() * power(10, places)
-
-  mul_monotonic(
-    digits,
-    (limit.digits.value() * power(10, places)).floor_div(power(10, limit.places)),
-    power(10, limit.places),
-  )
-}
-
 proof fn one_place_fewer(p: [Int], limit: Number, places: Int) {
   require places > 0, can_show(p, limit, places), not can_show(p, limit, places - 1)
 
@@ -23,15 +11,9 @@ proof fn one_place_fewer(p: [Int], limit: Number, places: Int) {
   fewer = highest_digits(limit, places - 1)
   prove power(10, places) == 10 * power(10, places - 1)
   textbook.ignores_common_factor(p, fewer, power(10, places - 1), 10)
-  highest_is_allowed(limit, places - 1, fewer)
-  prove low * power(10, limit.places) <= limit.digits.value() * power(10, places)
-  prove low <= highest_digits(limit, places)
 }
 
 proof fn rounds_down(whole: Int, above: Int, below: Int) {
   require below > 0, big.is_rounded_quotient(whole, above, below, :floor)
   claim whole == above.floor_div(below)
-
-  prove (whole - above.floor_div(below) - 1) * below < 0
-    and (whole - above.floor_div(below) + 1) * below > 0
 }

@@ -35,8 +35,6 @@ proof fn expands_twice(
 
   if count > 0 {
     expands_twice(entry, first, second, rest, columns, count - 1)
-    prove ([second] + rest)[1..] == rest
-    unfold determinant(entry, [second] + rest, columns.without(count - 1))
   }
 }
 
@@ -64,7 +62,6 @@ proof fn one_more_column(
     prove columns.without(added)[last] == columns[last]
     prove sign(added - 1) == -sign(added)
     unfold expansion(entry, second, rest, columns.without(last), added)
-    unfold expansion(entry, first, rest, columns.without(added), outer)
   }
 }
 
@@ -99,7 +96,6 @@ proof fn swapping_rows_negates(
     == -expansion(entry, second, [first] + rest, columns, columns.size)
 
   expands_twice(entry, first, second, rest, columns, columns.size)
-  expands_twice(entry, second, first, rest, columns, columns.size)
   double_expansion_alternates(entry, first, second, rest, columns, columns.size)
 }
 
@@ -110,9 +106,7 @@ proof fn repeated_row(entry: Matrix, row: Int, between: [Int], columns: [Int]) {
 
   if between.size == 0 {
     swapping_rows_negates(entry, row, row, between, columns)
-    prove between + [row] == [row] + between
   } else {
-    prove between + [row] == [between[0]] + (between[1..] + [row])
     swapping_rows_negates(entry, row, between[0], between[1..] + [row], columns)
     repeated_row_below(entry, between[0], row, between[1..], columns, columns.size)
   }
@@ -133,8 +127,6 @@ proof fn repeated_row_below(
   if count > 0 {
     repeated_row_below(entry, top, row, between, columns, count - 1)
     repeated_row(entry, row, between, columns.without(count - 1))
-    prove ([row] + (between + [row]))[1..] == between + [row]
-    prove determinant(entry, [row] + (between + [row]), columns.without(count - 1)) == 0
   }
 }
 
@@ -203,9 +195,5 @@ proof fn scaled_terms(
   if count > 0 {
     scaled_terms(scaled, scale, entry, rows, columns, count - 1)
     scaling(scaled, scale, entry, rows[1..], columns.without(count - 1))
-    prove power(scale, rows.size) == scale * power(scale, rows.size - 1)
-    prove scaled(rows[0], columns[count - 1]) == scale * entry(rows[0], columns[count - 1])
-    unfold expansion(scaled, rows[0], rows[1..], columns, count)
-    unfold expansion(entry, rows[0], rows[1..], columns, count)
   }
 }

@@ -1,35 +1,11 @@
 // The arithmetic modulo powers of two that exact division rests on.
 part of exact_division
 
-proof fn remainders_multiply(a: Int, b: Int, modulus: Int) {
-  require a >= 0, b >= 0, modulus > 0
-  claim (a % modulus) * (b % modulus) % modulus == a * b % modulus
-
-  big.congruent_to_remainder(a, modulus)
-  big.congruent_to_remainder(b, modulus)
-  big.congruent_products(a % modulus, a, b % modulus, b, modulus)
-  big.same_remainder((a % modulus) * (b % modulus), a * b, modulus)
-}
-
 proof fn fewer_bits_divide(n: Int, bits: Int, fewer: Int) {
   require 0 <= fewer <= bits, divides(power(2, bits), n)
   claim divides(power(2, fewer), n)
 
   big.exponents_add(2, fewer, bits - fewer)
-  divisibility.factor_divides(power(2, fewer), power(2, bits - fewer), n)
-}
-
-// Dropping x's high bits doesn't change x * factor - other in the low ones.
-proof fn high_bits_drop(x: Int, factor: Int, other: Int, bits: Int) {
-  require divides(power(2, bits), x * factor - other)
-  claim divides(power(2, bits), x % power(2, bits) * factor - other)
-
-  modulus = power(2, bits)
-  divisibility.product_is_multiple(
-    modulus,
-    quotient(x * factor - other, modulus) - x / modulus * factor,
-    x % modulus * factor - other,
-  )
 }
 
 proof fn inverse_shortens(inverse: Int, n: Int, bits: Int, fewer: Int) {
@@ -37,24 +13,11 @@ proof fn inverse_shortens(inverse: Int, n: Int, bits: Int, fewer: Int) {
   claim is_inverse(inverse % power(2, fewer), n, fewer)
 
   fewer_bits_divide(inverse * n - 1, bits, fewer)
-  high_bits_drop(inverse, n, 1, fewer)
 }
 
 proof fn word_inverts(odd: Nat, word: u64) {
   require odd.value() % 2 == 1, odd.limbs.size > 0, word == 0 -% montgomery_inverse(odd.limbs[0])
   claim is_inverse(word, odd.value(), 64)
-
-  (low, high) = (Int(odd.limbs[0]), limbs_value(odd.limbs[1..]))
-  negative = Int(montgomery_inverse(odd.limbs[0]))
-  big.power_of_two_is_shift(64)
-  prove odd.value() == low + (1 << 64) * high
-  prove low % 2 == 1
-  prove word == (1 << 64) - negative
-  divisibility.product_is_multiple(
-    1 << 64,
-    low - (low * negative + 1) / (1 << 64) + word * high,
-    word * odd.value() - 1,
-  )
 }
 
 proof fn newton_step(odd: Int, low: Int, error: Int, high: Int, half: Int, bits: Int) {
@@ -69,9 +32,7 @@ proof fn newton_step(odd: Int, low: Int, error: Int, high: Int, half: Int, bits:
   wraps = odd * low / power(2, bits)
   excess = quotient(low * odd - 1, lower)
   big.division_is_unique(odd * low % power(2, bits), lower, excess - wraps * upper, 1)
-  prove odd * low == 1 + error * lower + wraps * lower * upper
   carries = quotient(high + low * error % upper, upper) + low * error / upper
-  prove high == carries * upper - low * error
   divisibility.product_is_multiple(
     power(2, bits),
     wraps + odd * carries - error * excess * spare,
@@ -89,27 +50,7 @@ proof fn complement_negates(n: Int, complement: Int, limbs: Int, bits: Int) {
   claim divides(power(2, bits), complement + n)
 
   big.limb_place_value(limbs)
-  modulus = power(2, 64 * limbs)
-  divisibility.product_is_multiple(
-    modulus,
-    n / modulus + if total == 0 { 0 } else { 1 },
-    complement + n,
-  )
   fewer_bits_divide(complement + n, 64 * limbs, bits)
-}
-
-proof fn residue_of_ratio(factor: Int, divisor: Int, inverse: Int, bits: Int) {
-  require is_inverse(inverse, divisor, bits)
-  claim divides(power(2, bits), factor * inverse % power(2, bits) * divisor - factor)
-
-  divisibility.multiples_add(
-    power(2, bits),
-    factor,
-    inverse * divisor - 1,
-    0,
-    inverse * divisor - 1,
-  )
-  high_bits_drop(factor * inverse, divisor, factor, bits)
 }
 
 proof fn quotient_is_short(whole: Int, divisor: Int, a: Int, b: Int, bits: Int) {
@@ -123,8 +64,6 @@ proof fn quotient_is_short(whole: Int, divisor: Int, a: Int, b: Int, bits: Int) 
   big.exponents_add(2, bit_size(a), bit_size(b))
   big.exponents_add(2, bits, bit_size(divisor) - 1)
   big.power_of_two_is_monotonic(bit_size(a) + bit_size(b), bits + bit_size(divisor) - 1)
-  prove a * b < power(2, bit_size(a)) * power(2, bit_size(b))
-  prove whole * divisor < power(2, bits) * divisor
 }
 
 proof fn low_bits_are_the_quotient(ratio: Ratio, operand: Integer, most_bits: Int) {
@@ -139,7 +78,6 @@ proof fn low_bits_are_the_quotient(ratio: Ratio, operand: Integer, most_bits: In
 
   signed = quotient(ratio.factor.value() * operand.value(), divisor)
   whole = if ratio.factor.negative == operand.negative { signed } else { -signed }
-  prove whole * divisor == factor * x
   quotient_is_short(whole, divisor, factor, x, most_bits)
   big.bit_size_at_most(whole, most_bits)
 

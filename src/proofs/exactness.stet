@@ -9,21 +9,7 @@ proof fn step_eliminates(p: [Int], i: Int, j: Int) {
   claim entry(next, i, j) == next[0] * entry(p, i, j) - next[degree - i] * next[degree - j]
 
   unfold entry(next, i, j)
-  if i < degree and j < degree {
-    step_eliminates(p, i + 1, j + 1)
-    unfold entry(p, i, j)
-    (a, c) = (p[0], p[degree])
-    prove next[0] == a * a - c * c
-    prove next[i] == a * p[i] - c * p[degree - i]
-      and next[degree - i] == a * p[degree - i] - c * p[i]
-    prove next[j] == a * p[j] - c * p[degree - j]
-      and next[degree - j] == a * p[degree - j] - c * p[j]
-    prove next[degree - i] * next[degree - j] - next[i] * next[j]
-      == next[0] * (p[degree - i] * p[degree - j] - p[i] * p[j])
-  } else {
-    pivot_row(p, i)
-    pivot_row(p, j)
-  }
+  if i < degree and j < degree { step_eliminates(p, i + 1, j + 1) }
 }
 
 // The pivot's row and column hold the next row's coefficients.
@@ -32,9 +18,6 @@ proof fn pivot_row(p: [Int], i: Int) {
 
   spec degree = p.size - 1
   claim entry(p, degree, i) == step(p)[degree - i] and entry(p, i, degree) == step(p)[degree - i]
-
-  unfold entry(p, degree, i) 2
-  unfold entry(p, i, degree) 2
 }
 
 proof fn entries_scale(p: [Int], scale: Int, smaller: [Int], i: Int, j: Int) {
@@ -43,13 +26,7 @@ proof fn entries_scale(p: [Int], scale: Int, smaller: [Int], i: Int, j: Int) {
   claim entry(p, i, j) == scale * scale * entry(smaller, i, j)
 
   degree = p.size - 1
-  unfold entry(p, i, j)
-  unfold entry(smaller, i, j)
-  if 0 < i <= degree and 0 < j <= degree {
-    entries_scale(p, scale, smaller, i + 1, j + 1)
-    prove p[i] * p[j] == scale * scale * smaller[i] * smaller[j]
-    prove p[degree - i] * p[degree - j] == scale * scale * smaller[degree - i] * smaller[degree - j]
-  }
+  if 0 < i <= degree and 0 < j <= degree { entries_scale(p, scale, smaller, i + 1, j + 1) }
 }
 
 proof fn minors_scale(p: [Int], scale: Int, smaller: [Int], count: Int, column: Int) {
@@ -70,8 +47,6 @@ proof fn minors_scale(p: [Int], scale: Int, smaller: [Int], count: Int, column: 
     rows,
     columns,
   )
-  unfold minor(p, count, column)
-  unfold minor(smaller, count, column)
 }
 
 proof fn minors_condense(p: [Int], divisor: Int, next: [Int], count: Int, column: Int) {
@@ -83,8 +58,6 @@ proof fn minors_condense(p: [Int], divisor: Int, next: [Int], count: Int, column
 
   (degree, rows, columns) = (p.size - 1, last(next, count + 1), [column] + last(next, count))
   pivot_row(p, degree)
-  prove every i in rows { 0 < i < degree }
-  prove every j in columns { 0 < j < degree }
   prove every i in rows {
     every j in columns {
       divisor * divisor * entry(next, i, j)
@@ -94,7 +67,6 @@ proof fn minors_condense(p: [Int], divisor: Int, next: [Int], count: Int, column
     entries_scale(step(p), divisor, next, i, j)
     step_eliminates(p, i, j)
     pivot_row(p, i)
-    pivot_row(p, j)
   }
 
   matrix.condensation(
@@ -107,8 +79,6 @@ proof fn minors_condense(p: [Int], divisor: Int, next: [Int], count: Int, column
   )
   prove rows + [degree] == last(p, count + 2)
   prove columns + [degree] == [column] + last(p, count + 1)
-  unfold minor(next, count, column)
-  unfold minor(p, count + 1, column)
 }
 
 proof fn divisors_cancel(
@@ -148,11 +118,5 @@ proof fn factor_is_odd(divisor: Int, next_divisor: Int, count: Int) {
   decreases count
   claim factor(divisor, next_divisor, count) % 2 == 1
 
-  if count > 0 {
-    factor_is_odd(divisor, next_divisor, count - 1)
-    fewer = factor(divisor, next_divisor, count - 1)
-    prove factor(divisor, next_divisor, count) == fewer * divisor * next_divisor
-    divisibility.odd_times_odd(fewer, divisor)
-    divisibility.odd_times_odd(fewer * divisor, next_divisor)
-  }
+  if count > 0 { factor_is_odd(divisor, next_divisor, count - 1) }
 }

@@ -15,10 +15,7 @@ proof fn splits_into_odd_and_twos(n: Int) {
   decreases n
   claim n == odd_factor(n) * power(2, count_twos(n)) and odd_factor(n) % 2 == 1
 
-  if n % 2 == 0 {
-    splits_into_odd_and_twos(n / 2)
-    big.division_by_product(n, 2, power(2, count_twos(n / 2)))
-  }
+  if n % 2 == 0 { splits_into_odd_and_twos(n / 2) }
 }
 
 proof fn counts_twos(odd: Int, twos: Int) {
@@ -26,10 +23,7 @@ proof fn counts_twos(odd: Int, twos: Int) {
   decreases twos
   claim odd * power(2, twos) > 0 and count_twos(odd * power(2, twos)) == twos
 
-  if twos > 0 {
-    counts_twos(odd, twos - 1)
-    prove odd * power(2, twos) == 2 * (odd * power(2, twos - 1))
-  }
+  if twos > 0 { counts_twos(odd, twos - 1) }
 }
 
 proof fn first_limb_has_the_twos(limbs: [u64], at: Int, zeros: Int) {
@@ -42,7 +36,6 @@ proof fn first_limb_has_the_twos(limbs: [u64], at: Int, zeros: Int) {
   big.value_split_at_limb(limbs, at)
   big.limb_place_value(at)
   big.power_of_two_is_shift(zeros)
-  big.power_of_two_is_shift(63)
   big.exponents_add(2, zeros, 63 - zeros)
   big.exponents_add(2, 64 * at, zeros)
   odd = Int(limb >> zeros) + 2 * (power(2, 63 - zeros) * big.limbs_value(limbs[at + 1..]))
@@ -55,22 +48,16 @@ proof fn fewer_twos_divide(n: Int, twos: Int) {
   require twos >= 0, n == 0 or twos <= count_twos(n.abs())
   claim divides(power(2, twos), n)
 
-  if n == 0 {
-    divisibility.product_is_multiple(power(2, twos), 0, 0)
-  } else {
+  if n != 0 {
     more = count_twos(n.abs()) - twos
     splits_into_odd_and_twos(n.abs())
     big.exponents_add(2, twos, more)
-    rest = odd_factor(n.abs()) * power(2, more)
-    divisibility.product_is_multiple(power(2, twos), if n < 0 { -rest } else { rest }, n)
   }
 }
 
 proof fn shift_is_exact(n: Int, unit: Int, shifted: Int) {
   require divides(unit, n), shifted * unit <= n < (shifted + 1) * unit
   claim n == unit * shifted
-
-  prove shifted == quotient(n, unit)
 }
 
 spec fn divided_step(p: [Int], divisor: Int) -> [Int] {
@@ -97,9 +84,6 @@ proof fn first_term_divides(p: [Int], divisor: Int, first: Int) {
   require p.size > 1, has_no_remainder(p, divisor), is_quotient(first, product, divisor)
 
   claim first == divided_step(p, divisor)[0]
-
-  prove product == step(p)[0]
-  prove first * divisor == divided_step(p, divisor)[0] * divisor
 }
 
 proof fn pair_divides(p: [Int], divisor: Int, i: Int, sum: Int, difference: Int) {
@@ -112,9 +96,6 @@ proof fn pair_divides(p: [Int], divisor: Int, i: Int, sum: Int, difference: Int)
 
   claim sum == exact[i] + exact[mirror] and difference == exact[i] - exact[mirror]
 
-  prove whole_sum == step(p)[i] + step(p)[mirror]
-    and whole_difference == step(p)[i] - step(p)[mirror]
-  prove divides(divisor, step(p)[i]) and divides(divisor, step(p)[mirror])
   divisibility.product_is_multiple(divisor, exact[i] + exact[mirror], whole_sum)
   divisibility.product_is_multiple(divisor, exact[i] - exact[mirror], whole_difference)
 }
@@ -125,12 +106,6 @@ proof fn shift_reduces(p: [Int], divisor: Int, doubled: [Int], reduced: [Int]) {
     is_multiple(doubled, 2, divided_step(p, divisor))
   require any twos: Size { is_multiple(doubled, power(2, twos), reduced) }
   claim is_reduced_step(reduced, p, divisor)
-
-  prove every twos: Size {
-    if is_multiple(doubled, power(2, twos), reduced) {
-      every i in 0..reduced.size { reduced[i] * divisor * power(2, twos) == 2 * step(p)[i] }
-    }
-  }
 }
 
 // Everything that `is_stable` knows of one row, it knows of the next.
@@ -165,28 +140,11 @@ proof fn row_follows_by(p: [Int], divisor: Int, next_divisor: Int, next: [Int], 
   exactness.step_has_no_remainder(p, divisor, next_divisor)
   exact = divided_step(p, divisor)
   doubled = exact.map(term => 2 * term)
-  prove is_multiple(step(p), divisor, exact)
-  prove power(2, 1) == 2
-  prove is_multiple(doubled, power(2, 1), exact)
-  prove every i in 0..next.size { doubled[i] == power(2, twos) * next[i] } by {
-    prove divisor * doubled[i] == divisor * (power(2, twos) * next[i])
-  }
 
-  textbook.ignores_scale(step(p), divisor, exact)
-  textbook.ignores_scale(doubled, 2, exact)
   textbook.ignores_scale(doubled, power(2, twos), next)
 
-  prove exact[0] > 0
-  prove next[0] > 0
   lead = odd_factor(next[0])
   splits_into_odd_and_twos(next[0])
-  divisibility.product_is_multiple(
-    lead,
-    power(2, twos) * power(2, count_twos(next[0])),
-    power(2, 1) * exact[0],
-  )
-  divisibility.odd_ignores_twos(lead, 1, exact[0])
   exactness.holds_after_a_step(p, divisor, next_divisor, exact, lead)
   exactness.holds_after_a_shift(doubled, 1, exact, next_divisor, lead)
-  exactness.holds_after_a_shift(doubled, twos, next, next_divisor, lead)
 }

@@ -30,9 +30,7 @@ proof fn value_of_step(p: [Int], z: Point, count: Int) {
     polynomial.monomial_grows(z, degree - count, i)
     polynomial.monomial_of_inverse(z, i, degree - i)
     prove step(p)[i] == p[0] * p[i] - p[degree] * p[degree - i]
-    unfold first_terms(step(p), z, count)
     unfold first_terms(p, z, count)
-    unfold first_terms(p, z.inverse(), p.size - i)
   }
 }
 
@@ -43,7 +41,6 @@ proof fn whole_value_of_step(p: [Int], z: Point) {
 
   value_of_step(p, z, p.size - 1)
   polynomial.monomial_of_inverse(z, p.size - 1, 0)
-  unfold first_terms(p, z, p.size)
   unfold first_terms(p, z.inverse(), 1) 2
 }
 
@@ -53,11 +50,8 @@ proof fn mixing_keeps_the_larger(a: Int, x: Complex, c: Int, y: Complex) {
 
   prove c * c < a * a
   prove mix(a, x, c, y).norm() - mix(a, y, c, x).norm() == (a * a - c * c) * (x.norm() - y.norm())
-  prove y.norm() <= x.norm()
   prove mix(a, x, c, y).norm() + mix(a, x, -c, y).norm()
     == 2 * a * a * x.norm() + 2 * c * c * y.norm()
-
-  product_grows(c * c, y.norm(), a * a, x.norm())
 }
 
 proof fn stays_clear_of_zero(p: [Int], z: Point) {
@@ -66,12 +60,7 @@ proof fn stays_clear_of_zero(p: [Int], z: Point) {
   claim value_at(p, z.inverse()).norm() <= value_at(p, z).norm()
   claim monomial(z, p.size - 1, 0).norm() <= margin(p) * value_at(p, z).norm()
 
-  if p.size == 1 {
-    unfold monomial(z, 0, 0)
-    unfold monomial(z.inverse(), 0, 0)
-    prove value_at(p, z) == Complex { re: p[0], im: 0 }
-    prove value_at(p, z.inverse()) == Complex { re: p[0], im: 0 }
-  } else {
+  if p.size > 1 {
     (next, mirrored) = (value_at(step(p), z), value_at(step(p), z.inverse()))
     stays_clear_of_zero(step(p), z)
     whole_value_of_step(p, z)
@@ -90,7 +79,6 @@ proof fn stays_clear_of_zero(p: [Int], z: Point) {
       4 * p[0] * p[0] * value_at(p, z).norm(),
       margin(step(p)),
     )
-    unfold margin(p)
   }
 }
 
@@ -109,7 +97,5 @@ proof fn stretching_moves_the_point(
   if count > 0 {
     stretching_moves_the_point(p, numerator, denominator, z, count - 1)
     polynomial.monomial_of_scaled(z, numerator, denominator, p.size - count, count - 1)
-    unfold first_terms(stretched(p, numerator, denominator), z, count)
-    unfold first_terms(p, z.scaled(numerator, denominator), count)
   }
 }

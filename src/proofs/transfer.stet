@@ -48,10 +48,4 @@ proof fn one_more_product(p: [Int], q: [Int], i: Int, j: Int, z: Point) {
 proof fn next_term(sum: [Int], start: [Int], p: [Int], q: [Int], i: Int) {
   require 0 <= i < p.size, has_products(sum, start, p, q, i, q.size)
   claim has_products(sum, start, p, q, i + 1, 0)
-
-  prove every z: Point {
-    products_at(p, q, i + 1, 0, z) == products_at(p, q, i, q.size, z)
-  } by {
-    unfold first_terms(p, z, i + 1)
-  }
 }
