@@ -66,23 +66,50 @@ The default 31 widths, on four cores, for stable loops whose coefficients have 1
 | Time | 5 ms | 16 ms | 0.23 s | 6 s | 26 s |
 
 ## What's proved, and what's tested
-Proved, for every run that finishes:
-- Where a controller is rounded, each stored integer fits the word, and is within half a unit of the
-  designed coefficient at that scale.
-- Each width's verdict comes from its own integers and the unrounded plant, whichever other widths
-  are tried.
-- A well-posed loop passes exactly when the Schur-Cohn routine accepts it both at radius 1 and at
-  the required radius. That routine also accepts it at the bound that's given.
-- The recommendation is the narrowest width that passed, and there's none only if none passed.
+Proved, for every run that finishes, and given the claims of Stet's own libraries:
+- **No loop is called stable or fast enough unless it is.** If it passes, every pole is strictly
+  inside the required radius. If it has a bound, every pole is strictly inside both that and the
+  unit circle. So a loop on the edge never passes, even if a zero cancels the pole.
+- **Each verdict is the textbook Schur-Cohn test's.** Each tuned step gives the textbook's row times
+  a positive factor, and none of its divisions leaves a remainder.
+- **The polynomial that's tested is your loop's.** It's Dc Dp + Nc Np, the product of the
+  denominators plus that of the numerators, from that width's own integers and the unrounded plant,
+  whichever other widths are tried. Turning a ratio of decimals into integers keeps its value, and
+  fails only if its denominator is zero or it isn't causal.
+- **Rounding is the best that fits.** Each stored integer fits the word and is the nearest to the
+  design, or the even one in a tie. More fraction bits, up to all but the sign, would overflow, and
+  "overflows" means that every binary point would.
+- **A bound is below 1, and at most the required rate if the width passes.** The textbook test fails
+  at one unit less in its last place. It has over six places only if the test fails at the highest
+  bound that one place fewer could show.
+- **The recommendation is the narrowest width that passed.** There's none, and the exit code is 1,
+  only if none passed.
+- **The report shows what was found.** Each row has its own width's verdict and bound, digit for
+  digit, and the last line has the very integers that were tested.
+
+The first of these is stated as a margin that keeps the polynomial away from zero, at every complex
+point with rational parts on or outside the circle. The last step, that a continuous function then
+has no irrational root there either, is left to the reader.
 
 Only tested:
-- That the Schur-Cohn routine is right, at any radius, and so that a loop on the edge never passes.
-  It's compared with polynomials built from known roots, with the textbook recurrence, and with
-  Routh's criterion on exact fractions (test/reference.py).
-- That a bound is the tightest for its number of places, is below 1, and meets the requirement if
-  the width passes.
-- That rounding uses as many fraction bits as fit, and that "overflows" means that none do.
-- Reading the file and the options, forming the closed loop's polynomial, and printing the report.
+- That a loop which the textbook test refuses does have a pole on or outside the circle. So it's
+  only tested that no good width is turned down, and that no smaller bound would be true. The
+  program is compared with polynomials built from known roots, and with Routh's criterion on exact
+  fractions (test/reference.py).
+- That every run finishes without a panic, and that the divisions keep the integers short.
+- Reading the file and the options, up to a number's significant digits and its power of ten. From
+  there on, its value is proved to be exact.
+- The report's list of passing widths, the order of the widths, and exit codes 2 and 3.
 
 Checked at run time: each exact division computes 64 spare bits, and stops the program unless
-they're zero.
+they're zero. That's proved never to happen, and is kept as a second defense.
+
+The claims are at the top of the functions that they're about. These files hold only proofs:
+
+| File in src/ | What it has |
+|-|-|
+| polynomial.stet | What a polynomial's value is, and what it means for its roots to be inside a circle |
+| textbook.stet | The plain Schur-Cohn test, and the theorem that what passes has its roots inside |
+| exactness.stet | Why the divisions leave no remainder |
+| determinant.stet, divisibility.stet | Sylvester's identity, and facts about multiples |
+| proofs/ | The lemmas of the module that has the same name |
