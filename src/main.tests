@@ -111,6 +111,16 @@ test "bad input ends with 2, and says where" with scenarios {
   })
 }
 
+// A gain of 0.5 leaves the pole at 1.05. A gain of 5 would move it to 0.6.
+test "a gain with a decimal comma isn't taken for another gain" with scenarios {
+  plant = "plant = [0.1] / [1 -1.1]"
+  with_tool(() => {
+    expect run_command("-w 8", input: "controller = [0.5] / [1] {plant}").exit_code == 1
+    expect run_command("-w 8", input: "controller = [0,5] / [1] {plant}")
+      == refused("line 1, column 15: `0,5` is ambiguous: write `0.5` or `0, 5`")
+  })
+}
+
 test "lost output ends with 3" with scenarios {
   with_tool(() => {
     process = start_command("servo.loop")
