@@ -60,3 +60,27 @@ test "each coefficient keeps its place" (first: Terms, second: Terms) {
     expect found.denominator == integers([lead] + wholes)
   }
 }
+
+data Spelling { is_negative: Bool, whole: u8, fraction: u8?, exponent: i8? }
+type Spellings = List<Spelling> where 1 <= it.size <= 4
+
+fn Spelling.with_mark(self, mark: Str) -> Text {
+  var text = if @is_negative { "-{@whole}" } else { "{@whole}" }
+  if @fraction is some(digits) { text.add("{mark}{digits}") }
+  if @exponent is some(power) { text.add("e{power}") }
+  text
+}
+
+test "numbers that are spaced apart are read as they were meant, or refused" (terms: Spellings) {
+  (mark, separator) = (each(".", ","), each(" ", ", ", " ,", " , ", ",\n", ",# note\n"))
+  list = terms.map(term => term.with_mark(mark)).join(separator)
+  text = "controller = [1] / [1] plant = [{list}] / [1 0 0 0 0 0 0 0]"
+  if mark == "," and terms.any(term => term.fraction is not none) {
+    expect refusal(text) != "accepted"
+    return
+  }
+
+  meant = terms.map(term => number.parse(term.with_mark(".")))
+  delay = "1 0 0 0 0 0 0 0".words().map(word => number.parse(word))
+  expect parse(text).plant == Transfer.from_decimals(meant, delay)
+}
