@@ -12,6 +12,9 @@ SPEC.md is a short brief. These are the choices that the owner is likeliest to w
 - **Does a loop that decays at exactly the required rate meet it?** No. The requirement is strict,
   like the edge of stability.
 - **How is the loop wired?** With negative unity feedback.
+- **May a comma have no space after it?** Yes, except where it looks like a decimal comma. So `[1,0]`
+  has to be written `[1, 0]`. But `[1,-0,9]` is three numbers and `[1,200.5]` is two, whatever was
+  meant. Asking for a space after every comma would close that gap, and refuse `[1,-1.8,0.81]`.
 
 ## Rules that must always hold
 1. A width passes exactly when every pole of its rounded loop is strictly inside the required
@@ -38,5 +41,5 @@ SPEC.md is a short brief. These are the choices that the owner is likeliest to w
 - Widths are reported in rising order, once each.
 - Leading zeros in a list are ignored. A zero denominator is refused, and so is a controller or a
   plant whose numerator has the higher degree.
-- A list that mixes commas and bare spaces, such as `[1 -0,9]`, is refused, as it probably has a
-  decimal comma.
+- Two numbers that a comma joins are refused if they could be one with a decimal comma, as in `[0,5]`
+  or `[1, -0,9]`. So is a list that mixes commas and bare spaces.

@@ -13,8 +13,8 @@ Build it with `stet build -o loopbits`. Describe the loop in a file, such as exa
 
 Each list has the coefficients of z, **highest power first**, so `[0.1] / [1 -0.9]` is
 0.1 / (z - 0.9). If yours are in powers of 1/z, pad the shorter list with zeros at its end. Separate
-numbers such as `-0.25` or `1.5e-3` by spaces or by commas. `#` starts a comment. The feedback is
-negative, with a gain of 1.
+numbers such as `-0.25` or `1.5e-3` by spaces or by commas. `0,5` is refused, as it could be one
+number or two. `#` starts a comment. The feedback is negative, with a gain of 1.
 
     $ ./loopbits examples/servo.loop --widths 12-18,24 --decay 0.997
     Required decay rate: below 0.997 per sample

@@ -3,6 +3,7 @@
 //     # Coefficients of z, highest power first.
 //     controller = [1.5 -1.2] / [1 -1]
 //     plant = [0.1] / [1, -0.9]
+import decimal
 import scan { Scanner }
 import ./number { Number }
 import ./transfer { Transfer }
@@ -13,8 +14,12 @@ pub data Design { controller: Transfer, plant: Transfer }
 const word_characters =
   ascii_set_where(c => c is 'a'..='z' | 'A'..='Z' | '0'..='9' | '.' | '+' | '-')
 
+const words_and_commas = ascii_set_where(c => word_characters.has(c) or c == ',')
+
 pub fn parse(text: Str) -> Design {
   var scanner = scan.new(text.trim_prefix("\u{feff}"), scan.Comments { line: "#" })
+  refuse_decimal_commas(scanner)
+
   var controller: Transfer? = none, plant: Transfer? = none
   while scanner.skip_to_token() is not none {
     start = scanner.offset()
@@ -35,6 +40,24 @@ pub fn parse(text: Str) -> Design {
   }
 }
 
+// `0,5` could be one number or two. `1,0,5`, `1,-5` and `1,0.5` are let through, as none is one.
+fn refuse_decimal_commas(take scanner: Scanner) {
+  while scanner.skip_to_token() is some(byte) {
+    if not word_characters.has(byte) {
+      _ = scanner.next()
+      continue
+    }
+
+    start = scanner.offset()
+    run = scanner.eat_while(words_and_commas).trim_suffix(",")
+    as_one = run.replace(",", ".")
+    if run.has(',') and decimal.split(as_one) is not none {
+      as_two = run.replace(",", ", ")
+      fail scanner.error_at(start, "`{run}` is ambiguous: write `{as_one}` or `{as_two}`")
+    }
+  }
+}
+
 fn parse_ratio(edit scanner: Scanner) -> Transfer {
   _ = scanner.skip_to_token()
   start = scanner.offset()
@@ -52,7 +75,7 @@ fn parse_polynomial(edit scanner: Scanner) -> List<Number> {
   while not scanner.eat_token("]") {
     if scanner.is_at_end() { fail scanner.error("expected `]`") }
 
-    // Mixed separators are likely to be decimal commas, as in [1 -0,9].
+    // Mixed separators are likely to be a slip, or to mark thousands, as in [1 1,200.5].
     has_comma = scanner.eat_token(",")
     if terms.size == 1 { uses_commas = has_comma }
     if has_comma != uses_commas {

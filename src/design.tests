@@ -26,9 +26,18 @@ test refusal {
   "plant = [1]/[1 - 0.9]"            => "1:16: expected a number, such as -0.25 or 1.5e-3"
   "plant = [1]/[1 −0.9]"             => "1:16: expected a number, such as -0.25 or 1.5e-3"
   "plant = [1e99999]/[1]"            => "1:10: an exponent can have at most four digits"
-  "plant = [1]/[1 -0,9]"             => "1:19: put commas between all of a list's numbers, or between none"
+  "plant = [1]/[1 -0,9]"             => "1:16: `-0,9` is ambiguous: write `-0.9` or `-0, 9`"
+  "plant = [1]/[1, -0,9]"            => "1:17: `-0,9` is ambiguous: write `-0.9` or `-0, 9`"
+  "plant = [1]/[1,0]"                => "1:14: `1,0` is ambiguous: write `1.0` or `1, 0`"
+  "plant = [1]/[1 1,200.5]"          => "1:18: put commas between all of a list's numbers, or between none"
   "plant = [1]/[0 0]"                => "1:9: the denominator is zero"
   "plant = [1 0]/[1]"                => "1:9: the numerator's degree is above the denominator's, so it isn't causal"
+}
+
+test "a comma that can't be a decimal one needs no space" {
+  list = each("1,0,0", "1,-1", "1,0.5", "1.5,2", "1e3,5", "1,-1.8,0.81,0,0")
+  expect parse("# 0,5\ncontroller = [1] / [{list}] plant = [1] / [1]")
+    == parse("controller = [1] / [{list.replace(",", " ")}] plant = [1] / [1]")
 }
 
 // A loop that stops making progress would run into the time limit.
@@ -52,8 +61,14 @@ test "each coefficient keeps its place" (first: Terms, second: Terms) {
     "controller = {listed(first, separator)} / {listed(controller_below, separator)}",
     "plant = {listed(second, separator)} / {listed(plant_below, separator)}",
   ]
-  design = parse((if is_plant_first { lines.reversed() } else { copy lines[..] }).join("\n"))
+  text = (if is_plant_first { lines.reversed() } else { copy lines[..] }).join("\n")
+  lists = [first[..], second[..], controller_below[..], plant_below[..]]
+  if separator == "," and lists.any(terms => terms.size == 2 and terms[1] >= 0) {
+    expect refusal(text).contains("is ambiguous")
+    return
+  }
 
+  design = parse(text)
   for (found, lead, terms) in [(design.controller, 7, first), (design.plant, -3, second)] {
     wholes = terms.map(term => Int(term))
     expect found.numerator == integers([0] + wholes)
