@@ -121,6 +121,13 @@ test "a gain with a decimal comma isn't taken for another gain" with scenarios {
   })
 }
 
+test "a comment that ends with a bare CR doesn't hide the next coefficient" with scenarios {
+  source = "controller = [0.1] / [1]\nplant = [1] / [1 # a0\r -1.9 # a1\n 0.2]\n"
+  with_tool(() => {
+    expect run_command("-w 8", input: source).stdout.contains("    8         7  not stable\n")
+  })
+}
+
 test "lost output ends with 3" with scenarios {
   with_tool(() => {
     process = start_command("servo.loop")
