@@ -99,3 +99,29 @@ test "numbers that are spaced apart are read as they were meant, or refused" (te
   delay = "1 0 0 0 0 0 0 0".words().map(word => number.parse(word))
   expect parse(text).plant == Transfer.from_decimals(meant, delay)
 }
+
+table Ending | text: Str {
+  lf         | "\n"
+  cr_lf      | "\r\n"
+  cr         | "\r"
+}
+
+data LineEnd { comment: List<u8>?, ending: Ending }
+
+test "each line is read and counted, however it ends" (ends: [LineEnd; 7]) {
+  lines = ["controller = [1.5", "-1.2] /", "[1 -1]", "plant = [0.1] / [1,", "-1.9,", "0.2", "]"]
+  var bytes = List<u8>()
+  for i, line in lines {
+    bytes.extend(line)
+    if ends[i].comment is some(comment) {
+      bytes.push('#')
+      bytes.extend(comment.filter(byte => byte != '\n' and byte != '\r'))
+    }
+
+    bytes.extend(ends[i].ending.text)
+  }
+
+  text = bytes.utf8_lossy()
+  expect parse(text) == parse(lines.join(" "))
+  expect refusal(text + "sensor") == "8:1: expected `controller` or `plant`"
+}
