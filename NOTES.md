@@ -39,6 +39,7 @@ SPEC.md is a short brief. These are the choices that the owner is likeliest to w
 - A width is from 2 to 65,535 bits, and an exponent from -9999 to 9999, so that a slip of a few
   characters can't fill the memory. Digits and orders have no limit.
 - Widths are reported in rising order, once each.
+- A line, and so a comment, ends at an LF, a CR LF or a bare CR.
 - Leading zeros in a list are ignored. A zero denominator is refused, and so is a controller or a
   plant whose numerator has the higher degree.
 - Two numbers that a comma joins are refused if they could be one with a decimal comma, as in `[0,5]`

@@ -17,7 +17,9 @@ const word_characters =
 const words_and_commas = ascii_set_where(c => word_characters.has(c) or c == ',')
 
 pub fn parse(text: Str) -> Design {
-  var scanner = scan.new(text.trim_prefix("\u{feff}"), scan.Comments { line: "#" })
+  // The scanner only ends a comment, or counts a line, at an LF.
+  source = text.trim_prefix("\u{feff}").replace("\r\n", "\n").replace("\r", "\n")
+  var scanner = scan.new(source, scan.Comments { line: "#" })
   refuse_decimal_commas(scanner)
 
   var controller: Transfer? = none, plant: Transfer? = none
