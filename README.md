@@ -85,7 +85,8 @@ Proved, for every run that finishes, and given the claims of Stet's own librarie
 - **The recommendation is the narrowest width that passed.** There's none, and the exit code is 1,
   only if none passed.
 - **The report shows what was found.** Each row has its own width's verdict and bound, digit for
-  digit, and the last line has the very integers that were tested.
+  digit. The widths that are listed as passing are the ones that passed, and the last line has the
+  very integers that were tested.
 
 The first of these is stated as a margin that keeps the polynomial away from zero, at every complex
 point with rational parts on or outside the circle. The last step, that a continuous function then
@@ -99,7 +100,8 @@ Only tested:
 - That every run finishes without a panic, and that the divisions keep the integers short.
 - Reading the file and the options, up to a number's significant digits and its power of ten. From
   there on, its value is proved to be exact.
-- The report's list of passing widths, the order of the widths, and exit codes 2 and 3.
+- Shortening a list of widths to ranges such as `17-18`, the order of the widths, and exit codes 2
+  and 3.
 
 Checked at run time: each exact division computes 64 spare bits, and stops the program unless
 they're zero. That's proved never to happen, and is kept as a second defense.

@@ -79,8 +79,9 @@ fn bracketed(words: [Integer]) -> Text {
   "[{words.map(word => word.decimal()).join(" ")}]"
 }
 
-// Whether the text has each trial's own verdict and bound, and ends with the best one's integers.
-// It leaves out the list of passing widths, which comes between them.
+// Whether the text is each trial's own verdict and bound, the widths that passed, and the best
+// one's integers. `Widths.text` is shared with the code, so how that list is abbreviated is only
+// tested.
 pub spec fn is_report(
   text: [u8],
   required: Required,
@@ -90,7 +91,13 @@ pub spec fn is_report(
 ) -> Bool {
   start = table_text(required, unrounded, trials)
   if best is some(Trial { width, outcome: :tested(rounded, _) }) {
-    text.starts_with(start) and text.ends_with(recommendation_text(width, rounded))
+    passed = trials.filter(trial => trial.outcome is :tested(_, :passes(_)))
+    text
+      == start
+        + "\nPassing widths: "
+        + Widths { list: passed.map(trial => trial.width) }.text()
+        + "\n"
+        + recommendation_text(width, rounded)
   } else {
     text == start + "\nNo tested width passes.\n"
   }

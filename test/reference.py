@@ -74,6 +74,11 @@ def random_ratio(rng, order):
     return [[f"{term:.{digits}g}" for term in side] for side in (numerator, denominator)]
 
 
+def expand(runs):
+    ends = (run.split("-") for run in runs.split(","))
+    return [width for run in ends for width in range(int(run[0]), int(run[-1]) + 1)]
+
+
 def check_loop(rng, seen):
     texts = random_ratio(rng, rng.randint(0, 4)), random_ratio(rng, rng.randint(0, 6))
     controller, plant = ([[Fraction(term) for term in side] for side in ratio] for ratio in texts)
@@ -99,6 +104,8 @@ def check_loop(rng, seen):
 
     assert run.returncode == (0 if passing else 1)
     if passing:
+        listed = ending.splitlines()[0].removeprefix("Passing widths: ")
+        assert expand(listed) == [width for width, _, _ in passing]
         width, bits, words = passing[0]
         assert f"Recommended: {width} bits, with {bits} fraction bit" in ending
         assert ending.endswith(f"controller = {written(words)}\n")
