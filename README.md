@@ -65,6 +65,9 @@ The default 31 widths, on four cores, for stable loops whose coefficients have 1
 |-|-|-|-|-|-|
 | Time | 5 ms | 16 ms | 0.23 s | 6 s | 26 s |
 
+Each sample of dead time adds one to the order. A PI loop with 100 such samples takes 7 s, and one
+with 200 takes 48 s. For loops like these, try a few widths at a time.
+
 ## What's proved, and what's tested
 Proved, for every run that finishes, and given the claims of Stet's own libraries:
 - **No loop is called stable or fast enough unless it is.** If it passes, every pole is strictly
