@@ -2,11 +2,11 @@
 //
 //     # Coefficients of z, highest power first.
 //     controller = [1.5 -1.2] / [1 -1]
-//     plant = [0.1] / [1, -0.9]
+//     plant = [0.1] / [1, -0.9] * [1 0] / [1 -0.2]
 import decimal
 import scan { Scanner }
 import ./number { Number }
-import ./transfer { Transfer }
+import ./transfer { Ratio, Transfer }
 
 pub data Design { controller: Transfer, plant: Transfer }
 
@@ -30,10 +30,14 @@ pub fn parse(text: Str) -> Design {
       fail scanner.error_at(start, "expected `controller` or `plant`")
     }
 
-    edit slot = if name == "controller" { controller } else { plant }
-    if slot is not none { fail scanner.error_at(start, "the {name} is given twice") }
+    is_repeated = if name == "controller" { controller is not none } else { plant is not none }
+    if is_repeated { fail scanner.error_at(start, "the {name} is given twice") }
     scanner.expect_token("=")
-    slot = parse_ratio(edit scanner)
+    if name == "controller" {
+      controller = parse_controller(edit scanner)
+    } else {
+      plant = parse_plant(edit scanner)
+    }
   }
 
   Design {
@@ -60,13 +64,37 @@ fn refuse_decimal_commas(take scanner: Scanner) {
   }
 }
 
-fn parse_ratio(edit scanner: Scanner) -> Transfer {
-  _ = scanner.skip_to_token()
-  start = scanner.offset()
+fn parse_controller(edit scanner: Scanner) -> Transfer {
+  start = token_start(edit scanner)
+  ratio = parse_ratio(edit scanner)
+  Transfer.from_ratio(ratio) catch problem { fail scanner.error_at(start, problem.message) }
+}
+
+// Only the whole product has to be causal.
+fn parse_plant(edit scanner: Scanner) -> Transfer {
+  start = token_start(edit scanner)
+  var factors: List<Ratio> = [parse_ratio(edit scanner)]
+  while eat_times(edit scanner) { factors.push(parse_ratio(edit scanner)) }
+
+  Transfer.from_ratio(transfer.product(factors)) catch problem {
+    fail scanner.error_at(start, problem.message)
+  }
+}
+
+// Returns true if there's a `*`, and so another ratio.
+fn eat_times(edit scanner: Scanner) -> Bool {
+  start = token_start(edit scanner)
+  if not scanner.eat_token("*") { return false }
+  if scanner.skip_to_token() != '[' { fail scanner.error_at(start, "expected a ratio after `*`") }
+  true
+}
+
+fn parse_ratio(edit scanner: Scanner) -> Ratio {
+  start = token_start(edit scanner)
   numerator = parse_polynomial(edit scanner)
   scanner.expect_token("/")
   denominator = parse_polynomial(edit scanner)
-  Transfer.from_decimals(numerator, denominator) catch problem {
+  Ratio.from_decimals(numerator, denominator) catch problem {
     fail scanner.error_at(start, problem.message)
   }
 }
@@ -91,9 +119,13 @@ fn parse_polynomial(edit scanner: Scanner) -> List<Number> {
 }
 
 fn parse_number(edit scanner: Scanner) -> Number {
-  _ = scanner.skip_to_token()
-  start = scanner.offset()
+  start = token_start(edit scanner)
   number.parse(scanner.eat_word(word_characters)) catch problem {
     fail scanner.error_at(start, problem.message)
   }
+}
+
+fn token_start(edit scanner: Scanner) -> Size {
+  _ = scanner.skip_to_token()
+  scanner.offset()
 }

@@ -125,3 +125,26 @@ test "each line is read and counted, however it ends" (ends: [LineEnd; 7]) {
   expect parse(text) == parse(lines.join(" "))
   expect refusal(text + "sensor") == "8:1: expected `controller` or `plant`"
 }
+
+fn plant_of(text: Str) -> Transfer { parse("controller = [1] / [1] plant = {text}").plant }
+
+test "the plant's factors are multiplied out, and nothing cancels" {
+  expect plant_of("[1 -0.5] / [1] * # and then\n [0.1] / [1 -1.8 0.81]")
+    == Transfer { numerator: integers([0, 100, -50]), denominator: integers([1000, -1800, 810]) }
+  expect plant_of("[1 -2]/[1]\n*[1]/[1 -2]") == plant_of("[1 -2] / [1 -2]")
+}
+
+test "a plant with a zero factor is causal" {
+  expect plant_of("[1 0 0] / [1] * [0] / [1 -2]") == plant_of("[0] / [1 -2]")
+}
+
+test refusal {
+  "plant = [1 0]/[1] * [1 0]/[1 2]"         => "1:9: the numerator's degree is above the denominator's, so it isn't causal"
+  "plant = [0]/[1] *\n [1]/[0]"             => "2:2: the denominator is zero"
+  "plant = * [1]/[1]"                       => "1:9: expected `[`"
+  "plant = [1]/[1] *"                       => "1:17: expected a ratio after `*`"
+  "plant = [1]/[1] * * [1]/[1]"             => "1:17: expected a ratio after `*`"
+  "plant = [1]/[1] *\ncontroller = [1]/[1]" => "1:17: expected a ratio after `*`"
+  "plant = [1] * [1]/[1]"                   => "1:13: expected `/`"
+  "plant = [1]/[1] * [2]"                   => "1:22: expected `/`"
+}

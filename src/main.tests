@@ -135,3 +135,24 @@ test "lost output ends with 3" with scenarios {
     expect process.wait_for_exit(1m) == 3
   })
 }
+
+test "a plant's factor needn't be causal by itself" with scenarios {
+  source = "controller = [0.3] / [1]\nplant = [1 -0.5] / [1]*[0.5] / [1 -0.9]*[1] / [1 -0.2]\n"
+  expected = """
+    Required decay rate: below 0.83 per sample
+
+    width  fraction  verdict     decay rate
+    exact         -  passes      < 0.822312
+        3         2  too slow    < 0.834136
+        8         7  passes      < 0.823037
+
+    Passing widths: 8
+    Recommended: 8 bits, with 7 fraction bits
+    controller = [38] / [128]
+
+    """
+  with_tool(() => {
+    expect run_command("--widths 3,8 --decay 0.83", input: source)
+      == CommandResult { stdout: expected }
+  })
+}

@@ -10,12 +10,15 @@ part proofs/transfer
 pub data Transfer { numerator: List<Integer>, denominator: List<Integer> }
   where numerator.size == denominator.size, denominator.size > 0, not denominator[0].is_zero()
 
+// The same, but it needn't be causal, so its numerator may be the longer list.
+pub data Ratio { numerator: List<Integer>, denominator: List<Integer> }
+  where numerator.size >= denominator.size, denominator.size > 0, not denominator[0].is_zero()
+
 pub table Problem  | message: Str {
   zero_denominator | "the denominator is zero"
   not_causal       | "the numerator's degree is above the denominator's, so it isn't causal"
 }
 
-// Multiplies both polynomials by the power of ten that makes their coefficients whole.
 pub fn Transfer.from_decimals(numerator: [Number], denominator: [Number]) -> Transfer {
   spec size = denominator.size - leading_zeros(denominator)
   claim (fails Problem.zero_denominator) == (size == 0)
@@ -29,15 +32,42 @@ pub fn Transfer.from_decimals(numerator: [Number], denominator: [Number]) -> Tra
     }
   }
 
+  Transfer.from_ratio(Ratio.from_decimals(numerator, denominator))
+}
+
+pub fn Transfer.from_ratio(take ratio: Ratio) -> Transfer {
+  spec given = old ratio
+  spec extra = given.numerator.size - given.denominator.size
+  claim succeeds == every term in given.numerator[..extra] { term.value() == 0 }
+  claim if succeeds {
+    result.numerator == given.numerator[extra..] and result.denominator == given.denominator
+  } else {
+    fails Problem.not_causal
+  }
+
+  excess = ratio.numerator.size - ratio.denominator.size
+  if ratio.numerator[..excess].any(term => not term.is_zero()) { fail Problem.not_causal }
+  Transfer { numerator: ratio.numerator[excess..], denominator: ratio.denominator }
+}
+
+// Multiplies both polynomials by the power of ten that makes their coefficients whole.
+pub fn Ratio.from_decimals(numerator: [Number], denominator: [Number]) -> Ratio {
+  claim fails == (leading_zeros(denominator) == denominator.size)
+  claim if succeeds {
+    any places: Size {
+      is_scaled(result.numerator, numerator, places)
+        and is_scaled(result.denominator, denominator, places)
+    }
+  }
+
   above = without_leading_zeros(numerator)
   below = without_leading_zeros(denominator)
   if below.is_empty() { fail Problem.zero_denominator }
-  if above.size > below.size { fail Problem.not_causal }
 
   var places: Size = 0
   for term in above + below { places = max(places, term.places) }
-  padding = List.filled(below.size - above.size, Integer.from_int(0))
-  scaled = Transfer {
+  padding = List.filled(max(below.size - above.size, 0), Integer.from_int(0))
+  scaled = Ratio {
     numerator: padding + above.map(term => term.scaled(places)),
     denominator: below.map(term => term.scaled(places)),
   }
@@ -64,6 +94,25 @@ fn without_leading_zeros(terms: [Number]) -> [Number] {
   claim result == terms[leading_zeros(terms)..]
 
   terms[terms.find_where(term => not term.digits.is_zero()) else terms.size..]
+}
+
+// Multiplies the factors out, and cancels nothing.
+pub fn product(factors: [Ratio]) -> Ratio {
+  Ratio {
+    numerator: multiply(factors.map(factor => factor.numerator)),
+    denominator: multiply(factors.map(factor => factor.denominator)),
+  }
+}
+
+fn multiply(polynomials: [List<Integer>]) -> List<Integer> {
+  var so_far: List<Integer> = [Integer.from_int(1)]
+  for terms in polynomials {
+    var next = List.filled(so_far.size + terms.size - 1, Integer.from_int(0))
+    add_product(edit next, so_far, terms)
+    so_far = next
+  }
+
+  so_far
 }
 
 // Returns the polynomial whose roots are the poles of the loop under negative feedback.

@@ -40,3 +40,16 @@ test "the loop's polynomial is Dc Dp + Nc Np at any point" (c: Transfer, p: Tran
       .mul(evaluate(p.denominator, z))
       .add(evaluate(c.numerator, z).mul(evaluate(p.numerator, z)))
 }
+
+type Factors = List<Ratio> where it.size <= 4
+
+test "a product has the product of its factors' values at any point" (factors: Factors, z: Int) {
+  var above = Integer.from_int(1), below = Integer.from_int(1)
+  for factor in factors {
+    above = above.mul(evaluate(factor.numerator, z))
+    below = below.mul(evaluate(factor.denominator, z))
+  }
+
+  whole = product(factors)
+  expect evaluate(whole.numerator, z) == above and evaluate(whole.denominator, z) == below
+}
