@@ -1,14 +1,14 @@
 // The file that describes a loop:
 //
 //     # Coefficients of z, highest power first.
-//     controller = [1.5 -1.2] / [1 -1]
+//     controller = [1.5 -1.2] / [1 -1] * [0.3 0.3] / [1 -0.4]
 //     plant = [0.1] / [1, -0.9] * [1 0] / [1 -0.2]
 import decimal
 import scan { Scanner }
 import ./number { Number }
 import ./transfer { Ratio, Transfer }
 
-pub data Design { controller: Transfer, plant: Transfer }
+pub data Design { controller: List<Transfer>, plant: Transfer }
 
 // A number runs on to the next delimiter, so that `1-0.9` is refused and not read as two.
 const word_characters =
@@ -22,7 +22,7 @@ pub fn parse(text: Str) -> Design {
   var scanner = scan.new(source, scan.Comments { line: "#" })
   refuse_decimal_commas(scanner)
 
-  var controller: Transfer? = none, plant: Transfer? = none
+  var controller: List<Transfer>? = none, plant: Transfer? = none
   while scanner.skip_to_token() is not none {
     start = scanner.offset()
     name = scanner.eat_word(word_characters)
@@ -64,7 +64,13 @@ fn refuse_decimal_commas(take scanner: Scanner) {
   }
 }
 
-fn parse_controller(edit scanner: Scanner) -> Transfer {
+fn parse_controller(edit scanner: Scanner) -> List<Transfer> {
+  var sections: List<Transfer> = [parse_section(edit scanner)]
+  while eat_times(edit scanner) { sections.push(parse_section(edit scanner)) }
+  sections
+}
+
+fn parse_section(edit scanner: Scanner) -> Transfer {
   start = token_start(edit scanner)
   ratio = parse_ratio(edit scanner)
   Transfer.from_ratio(ratio) catch problem { fail scanner.error_at(start, problem.message) }

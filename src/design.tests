@@ -4,7 +4,7 @@ test "comments, commas, line breaks and either order" {
   design =
     parse("\u{feff}# A motor\r\nplant = [1e-1] / [1, -0.9]\r\ncontroller=[1.5 # b0\n -1.2]/[1 -1]")
   expect design.controller
-    == Transfer { numerator: integers([15, -12]), denominator: integers([10, -10]) }
+    == [Transfer { numerator: integers([15, -12]), denominator: integers([10, -10]) }]
   expect design.plant == Transfer { numerator: integers([0, 1]), denominator: integers([10, -9]) }
 }
 
@@ -69,7 +69,8 @@ test "each coefficient keeps its place" (first: Terms, second: Terms) {
   }
 
   design = parse(text)
-  for (found, lead, terms) in [(design.controller, 7, first), (design.plant, -3, second)] {
+  expect design.controller.size == 1
+  for (found, lead, terms) in [(design.controller[0], 7, first), (design.plant, -3, second)] {
     wholes = terms.map(term => Int(term))
     expect found.numerator == integers([0] + wholes)
     expect found.denominator == integers([lead] + wholes)
@@ -147,4 +148,17 @@ test refusal {
   "plant = [1]/[1] *\ncontroller = [1]/[1]" => "1:17: expected a ratio after `*`"
   "plant = [1] * [1]/[1]"                   => "1:13: expected `/`"
   "plant = [1]/[1] * [2]"                   => "1:22: expected `/`"
+}
+
+test "the controller's sections stay apart and in order" {
+  design = parse("controller = [1.5 -1.2] / [1 -1]\n  * [3]/[1]*[2]/[1] plant = [1] / [1]")
+  expect design.controller
+    == [plant_of("[1.5 -1.2] / [1 -1]"), plant_of("[3] / [1]"), plant_of("[2] / [1]")]
+}
+
+test refusal {
+  "controller = [1]/[1 0]\n  * [1 0]/[1]"   => "2:5: the numerator's degree is above the denominator's, so it isn't causal"
+  "controller = [1]/[1] * [1]/[0 0]"        => "1:24: the denominator is zero"
+  "controller = * [1]/[1]"                  => "1:14: expected `[`"
+  "controller = [1]/[1] *\nplant = [1]/[1]" => "1:22: expected a ratio after `*`"
 }

@@ -1,4 +1,4 @@
-// Rounds a controller to two's complement words that share one binary point.
+// Rounds one section of a controller to two's complement words that share one binary point.
 import big { Integer }
 import ./transfer { Transfer }
 

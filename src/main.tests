@@ -3,6 +3,8 @@ import server/scenarios { CommandResult, run_command, start_command }
 
 const servo_bytes: [u8] = embed "../examples/servo.loop"
 const servo = servo_bytes.utf8_lossy()
+const motion_bytes: [u8] = embed "../examples/motion.loop"
+const motion = motion_bytes.utf8_lossy()
 
 fn with_tool(scene: fn()) {
   scenarios.run(main, autostart: false, files: [("servo.loop", servo)], scene)
@@ -154,5 +156,82 @@ test "a plant's factor needn't be causal by itself" with scenarios {
   with_tool(() => {
     expect run_command("--widths 3,8 --decay 0.83", input: source)
       == CommandResult { stdout: expected }
+  })
+}
+
+test "each section has its own binary point" with scenarios {
+  expected = """
+    Required decay rate: below 0.999 per sample
+
+    width  fraction  verdict     decay rate
+    exact         -  passes      < 0.997754
+       15  11/13/13  not stable
+       16  12/14/14  passes      < 0.996889
+       17  13/15/15  not stable
+       18  14/16/16  passes      < 0.997529
+
+    Passing widths: 16,18
+    Recommended: 16 bits, with 12/14/14 fraction bits
+    controller = [15857 -31577 15721] / [4096 -7894 3798] * [15245 -30023 15150] / [16384 -30023 14011] * [217 434 217] / [16384 -27062 11547]
+
+    """
+  with_tool(() => {
+    expect run_command("--widths 15-18 --decay 0.999", input: motion)
+      == CommandResult { stdout: expected }
+  })
+}
+
+test "a section that overflows or rounds to nothing is named" with scenarios {
+  source = """
+    controller = [5] / [1] * [0.01] / [1] * [2 -1] / [2 -0.5] * [0.02 0] / [1 -0.5]
+    plant = [1] / [1 -0.5]
+
+    """
+  expected = """
+    Required decay rate: below 1 per sample
+
+    width    fraction  verdict     decay rate
+    exact           -  passes      < 0.500001
+        3     -/2/1/2  overflows
+        4     0/3/2/3  passes      < 0.500001
+       12  8/11/10/11  passes      < 0.500001
+
+    Passing widths: 4,12
+    Recommended: 4 bits, with 0/3/2/3 fraction bits
+    Warning: section 2's numerator is zero at this width, so the controller does nothing.
+    Warning: section 4's numerator is zero at this width, so the controller does nothing.
+    controller = [5] / [1] * [0] / [8] * [4 -2] / [4 -1] * [0 0] / [8 -4]
+
+    """
+  with_tool(() => {
+    expect run_command("--widths 3-4,12", input: source) == CommandResult { stdout: expected }
+  })
+}
+
+test "a pole that another section cancels still fails" with scenarios {
+  source = "controller = [1 -1.5] / [1 0] * [0.25 0] / [1 -1.5]\nplant = [0.5] / [1 -0.5]\n"
+  expected = """
+    Required decay rate: below 1 per sample
+
+    width  fraction  verdict     decay rate
+    exact         -  not stable
+        4       2/2  not stable
+       16     14/14  not stable
+
+    No tested width passes.
+
+    """
+  with_tool(() => {
+    expect run_command("--widths 4,16", input: source)
+      == CommandResult { exit_code: 1, stdout: expected }
+  })
+}
+
+test "a section has to be causal by itself" with scenarios {
+  source = "controller = [0.5] / [1 -0.2]\n  * [1 -0.5] / [1]\nplant = [0.5] / [1 -0.9]\n"
+  with_tool(() => {
+    expect run_command("--widths 8", input: source) == refused(
+      "line 2, column 5: the numerator's degree is above the denominator's, so it isn't causal"
+    )
   })
 }

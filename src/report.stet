@@ -10,67 +10,103 @@ pub fn render(required: Required, unrounded: Verdict, trials: [Trial], best: Tri
   claim is_report(result, required, unrounded, trials, best)
 
   out = verdict_table(required, unrounded, trials)
-  some(Trial { width, outcome: :tested(rounded, _) }) =
+  some(Trial { width, outcome: :tested(sections, _) }) =
     best else return out + "\nNo tested width passes.\n"
 
   passing = Widths { list: trials.filter(trial => trial.passes()).map(trial => trial.width) }
-  out + "\nPassing widths: {passing}\n" + recommendation(width, rounded)
+  out + "\nPassing widths: {passing}\n" + recommendation(width, sections)
 }
 
 fn verdict_table(required: Required, unrounded: Verdict, trials: [Trial]) -> Text {
-  claim result == table_text(required, unrounded, trials)
+  claim result == table_text(required, unrounded, trials, column_size(trials))
 
+  column = fraction_column(trials)
   var out = "Required decay rate: below {required} per sample\n\n"
-  out.add(row("width", "fraction", "verdict", "decay rate"))
-  out.add(verdict_row("exact", "-", unrounded))
+  out.add(row("width", "fraction", column, "verdict", "decay rate"))
+  out.add(verdict_row("exact", "-", column, unrounded))
   for i, trial in trials {
-    invariant out == table_text(required, unrounded, trials[..i])
+    invariant out == table_text(required, unrounded, trials[..i], column)
 
-    out.add(trial_row(trial))
+    out.add(trial_row(trial, column))
   }
 
   out
 }
 
-fn trial_row(trial: Trial) -> Text {
-  claim result == trial_line(trial)
+fn fraction_column(trials: [Trial]) -> Size {
+  claim result == column_size(trials)
 
+  var column: Size = "fraction".size
+  for trial in trials { column = max(column, fractions(trial.fraction_bits()).size) }
+  column
+}
+
+fn trial_row(trial: Trial, column: Size) -> Text {
+  claim result == trial_line(trial, column)
+
+  entry = fractions(trial.fraction_bits())
   match trial.outcome {
-    :overflows => row("{trial.width}", "-", "overflows", "")
-    :tested(rounded, verdict) => verdict_row("{trial.width}", "{rounded.fraction_bits}", verdict)
+    :overflows(_) => row("{trial.width}", entry, column, "overflows", "")
+    :tested(_, verdict) => verdict_row("{trial.width}", entry, column, verdict)
   }
 }
 
-fn recommendation(width: Width, rounded: Rounded) -> Text {
-  claim result == recommendation_text(width, rounded)
+fn fractions(sections: [Size?]) -> Text {
+  claim result == slashed(sections)
 
-  fraction = rounded.fraction_bits.with_noun("fraction bit", "fraction bits")
-  var out = "Recommended: {width} bits, with {fraction}\n"
+  sections.map(section => if section is some(bits) { "{bits}" } else { "-" }).join("/")
+}
 
-  words = rounded.controller
-  if words.numerator.all(word => word.is_zero()) {
-    out.add("Warning: the numerator is zero at this width, so the controller does nothing.\n")
+fn recommendation(width: Width, sections: [Rounded]) -> Text {
+  claim result == recommendation_text(width, sections)
+
+  fraction = if sections is [only] {
+    only.fraction_bits.with_noun("fraction bit", "fraction bits")
+  } else {
+    "{fractions(sections.map(section => some(section.fraction_bits)))} fraction bits"
   }
 
-  // This line can be pasted into a loop's file.
-  out.add("controller = {bracketed(words.numerator)} / {bracketed(words.denominator)}\n")
+  // The last line can be pasted into a loop's file.
+  controller = sections.map(section => ratio(section)).join(" * ")
+  "Recommended: {width} bits, with {fraction}\n{warnings(sections)}controller = {controller}\n"
+}
+
+fn warnings(sections: [Rounded]) -> Text {
+  claim result == warnings_text(sections, sections.size)
+
+  var out = ""
+  for i, section in sections {
+    invariant out == warnings_text(sections, i)
+
+    if section.controller.numerator.all(word => word.is_zero()) {
+      whose = if sections.size == 1 { "the" } else { "section {i + 1}'s" }
+      out.add("Warning: {whose} numerator is zero at this width, so the controller does nothing.\n")
+    }
+  }
+
   out
 }
 
-fn verdict_row(width: Str, fraction: Str, verdict: Verdict) -> Text {
-  claim result == line(width, fraction, wording(verdict))
+fn verdict_row(width: Str, fraction: Str, column: Size, verdict: Verdict) -> Text {
+  claim result == line(width, fraction, column, wording(verdict))
 
   match verdict {
-    :passes(bound) => row(width, fraction, "passes", "< {bound}")
-    :too_slow(bound) => row(width, fraction, "too slow", "< {bound}")
-    :not_stable => row(width, fraction, "not stable", "")
-    :ill_posed => row(width, fraction, "ill-posed", "")
+    :passes(bound) => row(width, fraction, column, "passes", "< {bound}")
+    :too_slow(bound) => row(width, fraction, column, "too slow", "< {bound}")
+    :not_stable => row(width, fraction, column, "not stable", "")
+    :ill_posed => row(width, fraction, column, "ill-posed", "")
   }
 }
 
-fn row(width: Str, fraction: Str, verdict: Str, rate: Str) -> Text {
-  padded = "{width.pad_start(5)}  {fraction.pad_start(8)}  {verdict.pad_end(10)}  {rate}"
+fn row(width: Str, fraction: Str, column: Size, verdict: Str, rate: Str) -> Text {
+  padded = "{width.pad_start(5)}  {fraction.pad_start(column)}  {verdict.pad_end(10)}  {rate}"
   "{padded.trim_end()}\n"
+}
+
+fn ratio(section: Rounded) -> Text {
+  claim result == ratio_text(section)
+
+  "{bracketed(section.controller.numerator)} / {bracketed(section.controller.denominator)}"
 }
 
 fn bracketed(words: [Integer]) -> Text {
@@ -89,64 +125,100 @@ pub spec fn is_report(
   trials: [Trial],
   best: Trial?,
 ) -> Bool {
-  start = table_text(required, unrounded, trials)
-  if best is some(Trial { width, outcome: :tested(rounded, _) }) {
+  start = table_text(required, unrounded, trials, column_size(trials))
+  if best is some(Trial { width, outcome: :tested(sections, _) }) {
     passed = trials.filter(trial => trial.outcome is :tested(_, :passes(_)))
     text
       == start
         + "\nPassing widths: "
         + Widths { list: passed.map(trial => trial.width) }.text()
         + "\n"
-        + recommendation_text(width, rounded)
+        + recommendation_text(width, sections)
   } else {
     text == start + "\nNo tested width passes.\n"
   }
 }
 
-spec fn table_text(required: Required, unrounded: Verdict, trials: [Trial]) -> [u8] {
+spec fn table_text(required: Required, unrounded: Verdict, trials: [Trial], column: Int) -> [u8] {
   "Required decay rate: below "
     + written(required.radius)
     + " per sample\n\n"
-    + line("width", "fraction", "verdict     decay rate")
-    + line("exact", "-", wording(unrounded))
-    + trials.flat_map(trial => trial_line(trial))
+    + line("width", "fraction", column, "verdict     decay rate")
+    + line("exact", "-", column, wording(unrounded))
+    + trials.flat_map(trial => trial_line(trial, column))
 }
 
-spec fn trial_line(trial: Trial) -> [u8] {
+// The fraction column is as wide as its heading or its longest entry.
+spec fn column_size(trials: [Trial]) -> Int {
+  last = trials.last() else return 8
+  max(column_size(trials[..trials.size - 1]), fraction_entry(last).size)
+}
+
+spec fn trial_line(trial: Trial, column: Int) -> [u8] {
   opaque
 
-  width = signed_decimal(trial.width)
+  rest: [u8] = match trial.outcome {
+    :overflows(_) => "overflows"
+    :tested(_, verdict) => wording(verdict)
+  }
+
+  line(signed_decimal(trial.width), fraction_entry(trial), column, rest)
+}
+
+spec fn fraction_entry(trial: Trial) -> [u8] {
   match trial.outcome {
-    :overflows => line(width, "-", "overflows")
-    :tested(rounded, verdict) =>
-      line(width, signed_decimal(rounded.fraction_bits), wording(verdict))
+    :overflows(fraction_bits) => slashed(fraction_bits)
+    :tested(sections, _) => slashed(sections.map(section => some(section.fraction_bits)))
   }
 }
 
-spec fn recommendation_text(width: Int, rounded: Rounded) -> [u8] {
-  (bits, words) = (rounded.fraction_bits, rounded.controller)
-  noun: [u8] = if bits == 1 { " fraction bit\n" } else { " fraction bits\n" }
-  warning: [u8] = if every word in words.numerator { word.value() == 0 } {
-    "Warning: the numerator is zero at this width, so the controller does nothing.\n"
+spec fn slashed(sections: [Size?]) -> [u8] { sections.map(section => bits_text(section)).join("/") }
+
+spec fn bits_text(section: Size?) -> [u8] {
+  if section is some(bits) { signed_decimal(bits) } else { "-" }
+}
+
+spec fn recommendation_text(width: Int, sections: [Rounded]) -> [u8] {
+  fraction = if sections.size == 1 {
+    bits = sections[0].fraction_bits
+    noun: [u8] = if bits == 1 { " fraction bit" } else { " fraction bits" }
+    decimal_with_commas(bits) + noun
   } else {
-    ""
+    slashed(sections.map(section => some(section.fraction_bits))) + " fraction bits"
   }
 
   "Recommended: "
     + signed_decimal(width)
     + " bits, with "
-    + decimal_with_commas(bits)
-    + noun
-    + warning
-    + "controller = ["
-    + listed(words.numerator)
-    + "] / ["
-    + listed(words.denominator)
-    + "]\n"
+    + fraction
+    + "\n"
+    + warnings_text(sections, sections.size)
+    + "controller = "
+    + sections.map(section => ratio_text(section)).join(" * ")
+    + "\n"
 }
 
-spec fn line(width: [u8], fraction: [u8], rest: [u8]) -> [u8] {
-  width.pad_start(5, ' ') + "  " + fraction.pad_start(8, ' ') + "  " + rest + "\n"
+// The warnings about the first `count` sections.
+spec fn warnings_text(sections: [Rounded], count: Int) -> [u8] {
+  decreases count
+
+  if not 0 < count <= sections.size { return "" }
+  earlier = warnings_text(sections, count - 1)
+  if any word in sections[count - 1].controller.numerator { word.value() != 0 } { return earlier }
+  whose: [u8] = if sections.size == 1 { "the" } else { "section " + signed_decimal(count) + "'s" }
+  earlier
+    + "Warning: "
+    + whose
+    + " numerator is zero at this width, so the controller does nothing.\n"
+}
+
+spec fn ratio_text(section: Rounded) -> [u8] {
+  words = section.controller
+  "[" + listed(words.numerator) + "] / [" + listed(words.denominator) + "]"
+}
+
+spec fn line(width: [u8], fraction: [u8], column: Int, rest: [u8]) -> [u8] {
+  width.pad_start(5, ' ') + "  " + fraction.pad_start(column, ' ') + "  " + rest + "\n"
 }
 
 spec fn wording(verdict: Verdict) -> [u8] {

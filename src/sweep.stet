@@ -7,10 +7,21 @@ import ./fixed_point { Rounded, Width }
 import ./polynomial { Point, is_root, values }
 import ./transfer { Transfer }
 
-pub type Outcome = overflows | tested(rounded: Rounded, verdict: Verdict)
+// Both cases have an item for each section, in order. One that overflows has no fraction bits.
+pub type Outcome =
+  | overflows(fraction_bits: List<Size?>)
+  | tested(sections: List<Rounded>, verdict: Verdict)
+
 pub data Trial { width: Width, outcome: Outcome }
 
 pub fn Trial.passes(self) -> Bool { @outcome is :tested(_, :passes(_)) }
+
+pub fn Trial.fraction_bits(self) -> List<Size?> {
+  match @outcome {
+    :overflows(fraction_bits) => fraction_bits
+    :tested(sections, _) => sections.map(section => some(section.fraction_bits))
+  }
+}
 
 pub fn try_widths(given: Design, widths: [Width], required: Required) -> List<Trial> {
   claim result.size == widths.size
@@ -20,34 +31,50 @@ pub fn try_widths(given: Design, widths: [Width], required: Required) -> List<Tr
 }
 
 fn try_width(given: Design, width: Width, required: Required) -> Trial {
+  spec alone = given.controller.map(section => fixed_point.round(section, width))
   claim result.width == width
 
-  // The verdict is about the very integers that come with it, and the plant as it was given.
+  // Each section is rounded as it would be alone. The verdict is about the very integers that come
+  // with it, and the plant as it was given.
   claim match result.outcome {
-    :overflows => fixed_point.round(given.controller, width) is none
-    :tested(rounded, verdict) => fixed_point.round(given.controller, width) == some(rounded)
-      and verdict == decay.judge(transfer.characteristic(rounded.controller, given.plant), required)
+    :overflows(fraction_bits) =>
+      alone.has(none) and fraction_bits == alone.map(rounded => rounded?.fraction_bits)
+    :tested(sections, verdict) => alone == sections.map(rounded => some(rounded))
+      and verdict == judge_loop(sections.map(rounded => rounded.controller), given.plant, required)
   }
 
-  // An unstable pole of either part is never hidden by a zero of the other.
-  claim if result.outcome is :tested(rounded, :passes(_) | :too_slow(_)) {
+  attempts = given.controller.map(section => fixed_point.round(section, width))
+  sections = attempts.filter_map(attempt => attempt)
+  if sections.size < attempts.size {
+    return Trial { width, outcome: :overflows(attempts.map(attempt => attempt?.fraction_bits)) }
+  }
+
+  verdict = judge_loop(sections.map(rounded => rounded.controller), given.plant, required)
+  Trial { width, outcome: :tested(sections, verdict) }
+}
+
+pub fn judge_loop(sections: [Transfer], plant: Transfer, required: Required) -> Verdict {
+  claim result == decay.judge(transfer.characteristic(transfer.cascade(sections), plant), required)
+
+  // An unstable pole of a section or of the plant is never hidden by a zero of any of them.
+  spec parts = sections + [plant]
+  claim if result is :passes(_) | :too_slow(_) {
     every z: Point {
       if z.is_outside() {
-        not cancels(rounded.controller, given.plant, z)
-          and not cancels(given.plant, rounded.controller, z)
+        every first in parts {
+          every second in parts { not cancels(first, second, z) }
+        }
       }
     }
   }
 
-  rounded = fixed_point.round(given.controller, width)
-    else return Trial { width, outcome: :overflows }
-  characteristic = transfer.characteristic(rounded.controller, given.plant)
+  characteristic = transfer.characteristic(transfer.cascade(sections), plant)
   verdict = decay.judge(characteristic, required)
   proof if verdict is :passes(_) | :too_slow(_) {
     polynomial.has_no_root_outside(values(characteristic))
   }
 
-  Trial { width, outcome: :tested(rounded, verdict) }
+  verdict
 }
 
 spec fn cancels(first: Transfer, second: Transfer, z: Point) -> Bool {

@@ -19,7 +19,7 @@ test "the narrowest passing width is recommended, whatever their order" {
 
 test "a width that overflows isn't recommended" {
   trials = trials_of("controller = [100] / [1] plant = [0.001] / [1 0]", [7, 8])
-  expect trials[0].outcome is :overflows
+  expect trials[0].outcome is :overflows([none])
   expect recommend(trials)?.width == 8
 }
 

@@ -104,6 +104,14 @@ pub fn product(factors: [Ratio]) -> Ratio {
   }
 }
 
+// The same, for sections that are each causal.
+pub fn cascade(sections: [Transfer]) -> Transfer {
+  Transfer {
+    numerator: multiply(sections.map(section => section.numerator)),
+    denominator: multiply(sections.map(section => section.denominator)),
+  }
+}
+
 fn multiply(polynomials: [List<Integer>]) -> List<Integer> {
   var so_far: List<Integer> = [Integer.from_int(1)]
   for terms in polynomials {
