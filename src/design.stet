@@ -1,14 +1,19 @@
 // The file that describes a loop:
 //
 //     # Coefficients of z, highest power first.
-//     controller = [1.5 -1.2] / [1 -1] * [0.3 0.3] / [1 -0.4]
+//     controller = [1.5 -1.2] / [1 -1] @ 24 * [0.3 0.3] / [1 -0.4]
 //     plant = [0.1] / [1, -0.9] * [1 0] / [1 -0.2]
 import decimal
 import scan { Scanner }
+import ./fixed_point { Width }
 import ./number { Number }
 import ./transfer { Ratio, Transfer }
+import ./widths
 
-pub data Design { controller: List<Transfer>, plant: Transfer }
+pub data Design { controller: List<Section>, plant: Transfer }
+
+// A section with no fixed width is rounded at each width that's tried.
+pub data Section { exact: Transfer, fixed_width: Width? }
 
 // A number runs on to the next delimiter, so that `1-0.9` is refused and not read as two.
 const word_characters =
@@ -22,7 +27,7 @@ pub fn parse(text: Str) -> Design {
   var scanner = scan.new(source, scan.Comments { line: "#" })
   refuse_decimal_commas(scanner)
 
-  var controller: List<Transfer>? = none, plant: Transfer? = none
+  var controller: List<Section>? = none, plant: Transfer? = none
   while scanner.skip_to_token() is not none {
     start = scanner.offset()
     name = scanner.eat_word(word_characters)
@@ -64,16 +69,30 @@ fn refuse_decimal_commas(take scanner: Scanner) {
   }
 }
 
-fn parse_controller(edit scanner: Scanner) -> List<Transfer> {
-  var sections: List<Transfer> = [parse_section(edit scanner)]
+fn parse_controller(edit scanner: Scanner) -> List<Section> {
+  start = token_start(edit scanner)
+  var sections: List<Section> = [parse_section(edit scanner)]
   while eat_times(edit scanner) { sections.push(parse_section(edit scanner)) }
+
+  if sections.all(section => section.fixed_width is not none) {
+    fail scanner.error_at(start, "every section's width is fixed, which leaves no width to try")
+  }
+
   sections
 }
 
-fn parse_section(edit scanner: Scanner) -> Transfer {
+fn parse_section(edit scanner: Scanner) -> Section {
   start = token_start(edit scanner)
   ratio = parse_ratio(edit scanner)
-  Transfer.from_ratio(ratio) catch problem { fail scanner.error_at(start, problem.message) }
+  exact = Transfer.from_ratio(ratio) catch problem { fail scanner.error_at(start, problem.message) }
+  Section { exact, fixed_width: parse_fixed_width(edit scanner) }
+}
+
+fn parse_fixed_width(edit scanner: Scanner) -> Width? {
+  start = token_start(edit scanner)
+  if not scanner.eat_token("@") { return none }
+  widths.parse_width(scanner.eat_word(word_characters))
+    else fail scanner.error_at(start, "expected a width after `@`, a whole number from 2 to 65535")
 }
 
 // Only the whole product has to be causal.
@@ -81,6 +100,10 @@ fn parse_plant(edit scanner: Scanner) -> Transfer {
   start = token_start(edit scanner)
   var factors: List<Ratio> = [parse_ratio(edit scanner)]
   while eat_times(edit scanner) { factors.push(parse_ratio(edit scanner)) }
+
+  if scanner.skip_to_token() == '@' {
+    fail scanner.error("the plant isn't rounded, so it can't have a width")
+  }
 
   Transfer.from_ratio(transfer.product(factors)) catch problem {
     fail scanner.error_at(start, problem.message)

@@ -3,7 +3,7 @@ import ./helpers { integers }
 test "comments, commas, line breaks and either order" {
   design =
     parse("\u{feff}# A motor\r\nplant = [1e-1] / [1, -0.9]\r\ncontroller=[1.5 # b0\n -1.2]/[1 -1]")
-  expect design.controller
+  expect design.controller.map(section => section.exact)
     == [Transfer { numerator: integers([15, -12]), denominator: integers([10, -10]) }]
   expect design.plant == Transfer { numerator: integers([0, 1]), denominator: integers([10, -9]) }
 }
@@ -70,7 +70,7 @@ test "each coefficient keeps its place" (first: Terms, second: Terms) {
 
   design = parse(text)
   expect design.controller.size == 1
-  for (found, lead, terms) in [(design.controller[0], 7, first), (design.plant, -3, second)] {
+  for (found, lead, terms) in [(design.controller[0].exact, 7, first), (design.plant, -3, second)] {
     wholes = terms.map(term => Int(term))
     expect found.numerator == integers([0] + wholes)
     expect found.denominator == integers([lead] + wholes)
@@ -152,7 +152,7 @@ test refusal {
 
 test "the controller's sections stay apart and in order" {
   design = parse("controller = [1.5 -1.2] / [1 -1]\n  * [3]/[1]*[2]/[1] plant = [1] / [1]")
-  expect design.controller
+  expect design.controller.map(section => section.exact)
     == [plant_of("[1.5 -1.2] / [1 -1]"), plant_of("[3] / [1]"), plant_of("[2] / [1]")]
 }
 
@@ -161,4 +161,43 @@ test refusal {
   "controller = [1]/[1] * [1]/[0 0]"        => "1:24: the denominator is zero"
   "controller = * [1]/[1]"                  => "1:14: expected `[`"
   "controller = [1]/[1] *\nplant = [1]/[1]" => "1:22: expected a ratio after `*`"
+}
+
+test "a width belongs to the section before it" {
+  design = parse("controller = [1]/[1]@2*[1]/[1] * [1]/[1] @ # bits\n 65535 plant = [1]/[1]")
+  expect design.controller.map(section => section.fixed_width) == [some(2), none, some(65_535)]
+}
+
+test "a missing or bad width is refused" {
+  width = each(
+    "",
+    "1",
+    "0",
+    "65536",
+    "-8",
+    "+8",
+    "8.0",
+    "1e1",
+    "8bits",
+    "@ 8",
+    "[8]",
+    "99999999999999999999",
+  )
+  rest = each("", " * [1]/[1]", "\nplant = [1]/[1]")
+  expect refusal("controller = [1]/[1] * [1]/[1] @ {width}{rest}")
+    == "1:32: expected a width after `@`, a whole number from 2 to 65535"
+}
+
+test refusal {
+  "controller = [1]/[1] @ 8"               => "1:14: every section's width is fixed, which leaves no width to try"
+  "controller = [1]/[1] * [1]/[1] @ 8 @ 8" => "1:36: expected `controller` or `plant`"
+  "controller = [1] @ 8 / [1]"             => "1:18: expected `/`"
+  "plant = [1 0]/[1] @ 8 * [1]/[1 0]"      => "1:19: the plant isn't rounded, so it can't have a width"
+}
+
+test "a damaged cascade is read or refused" (position: u16, new_byte: u8?) {
+  var input = copy "controller = [2]/[1] @ 24 * [3]/[1 4] plant = [1 5]/[1] * [6]/[1 7]".bytes
+  index = Int(position) % input.size
+  if new_byte is some(byte) { input[index] = byte } else { input.truncate(index) }
+  expect not refusal(input.utf8_lossy()).is_empty()
 }

@@ -50,7 +50,7 @@ fn main() -> u8 {
 // Prints the report, and returns the exit code.
 fn answer(given: Design, tried: [Width], required: Required) -> u8 {
   spec all_trials = sweep.try_widths(given, tried, required)
-  spec exact = sweep.judge_loop(given.controller, given.plant, required)
+  spec exact = sweep.judge_unrounded(given, required)
   claim if succeeds {
     io.printed() is some(text)
       and report.is_report(text, required, exact, all_trials, sweep.recommend(all_trials))
@@ -60,7 +60,7 @@ fn answer(given: Design, tried: [Width], required: Required) -> u8 {
     result == if any trial in all_trials { trial.passes() } { 0 } else { 1 }
   }
 
-  unrounded = sweep.judge_loop(given.controller, given.plant, required)
+  unrounded = sweep.judge_unrounded(given, required)
   trials = sweep.try_widths(given, tried, required)
   best = sweep.recommend(trials)
   io.write_stdout(report.render(required, unrounded, trials, best))

@@ -235,3 +235,43 @@ test "a section has to be causal by itself" with scenarios {
     )
   })
 }
+
+test "a fixed section keeps its width, and the others take the one that's tried" with scenarios {
+  source = """
+    controller = [3.8713472 -7.7093353 3.8380452] / [1 -1.927341 0.927341] @ 24 *  # and then
+      [0.93048986 -1.8324401 0.92469735] / [1 -1.8324401 0.85518721] *  # and then
+      [0.0132509 0.0265018 0.0132509] / [1 -1.651744 0.7047476]
+    plant = [8.8804e-5 1.77608e-4 8.8804e-5] / [1 -1.9995 0.9995] *  # and then
+      [0.0061116 0.0122232 0.0061116] / [1 -1.9693284 0.9937748]
+
+    """
+  expected = """
+    Required decay rate: below 0.999 per sample
+
+    width  fraction  verdict     decay rate
+    exact         -  passes      < 0.997754
+        7    20/5/5  not stable
+        8    20/6/6  passes      < 0.997724
+       12  20/10/10  passes      < 0.997748
+
+    Passing widths: 8,12
+    Recommended: 8 bits, with 20/6/6 fraction bits
+    controller = [4059402 -8083824 4024482] / [1048576 -2020964 972388] @ 24 * [60 -117 59] / [64 -117 55] * [1 2 1] / [64 -106 45]
+
+    """
+  with_tool(() => {
+    expect run_command("--widths 7-8,12 --decay 0.999", input: source)
+      == CommandResult { stdout: expected }
+  })
+}
+
+test "a width is refused in the plant, or on every section" with scenarios {
+  in_plant = "controller = [0.5] / [1]\nplant = [0.5] / [1 -0.9] @ 16\n"
+  all_fixed = "controller = [0.5] / [1] @ 16 * [1 0] / [1 -0.2] @ 8\nplant = [0.5] / [1 -0.9]\n"
+  with_tool(() => {
+    expect run_command("--widths 8", input: in_plant)
+      == refused("line 2, column 26: the plant isn't rounded, so it can't have a width")
+    expect run_command("--widths 8", input: all_fixed)
+      == refused("line 1, column 14: every section's width is fixed, which leaves no width to try")
+  })
+}

@@ -1,9 +1,9 @@
 // What the command prints.
 import big { Integer }
 import ./decay { Required, Verdict }
-import ./fixed_point { Rounded, Width }
+import ./fixed_point { Width }
 import ./number { written }
-import ./sweep { Trial }
+import ./sweep { RoundedSection, Trial }
 import ./widths { Widths }
 
 pub fn render(required: Required, unrounded: Verdict, trials: [Trial], best: Trial?) -> Text {
@@ -57,13 +57,13 @@ fn fractions(sections: [Size?]) -> Text {
   sections.map(section => if section is some(bits) { "{bits}" } else { "-" }).join("/")
 }
 
-fn recommendation(width: Width, sections: [Rounded]) -> Text {
+fn recommendation(width: Width, sections: [RoundedSection]) -> Text {
   claim result == recommendation_text(width, sections)
 
   fraction = if sections is [only] {
-    only.fraction_bits.with_noun("fraction bit", "fraction bits")
+    only.rounded.fraction_bits.with_noun("fraction bit", "fraction bits")
   } else {
-    "{fractions(sections.map(section => some(section.fraction_bits)))} fraction bits"
+    "{fractions(sections.map(section => some(section.rounded.fraction_bits)))} fraction bits"
   }
 
   // The last line can be pasted into a loop's file.
@@ -71,14 +71,14 @@ fn recommendation(width: Width, sections: [Rounded]) -> Text {
   "Recommended: {width} bits, with {fraction}\n{warnings(sections)}controller = {controller}\n"
 }
 
-fn warnings(sections: [Rounded]) -> Text {
+fn warnings(sections: [RoundedSection]) -> Text {
   claim result == warnings_text(sections, sections.size)
 
   var out = ""
   for i, section in sections {
     invariant out == warnings_text(sections, i)
 
-    if section.controller.numerator.all(word => word.is_zero()) {
+    if section.rounded.controller.numerator.all(word => word.is_zero()) {
       whose = if sections.size == 1 { "the" } else { "section {i + 1}'s" }
       out.add("Warning: {whose} numerator is zero at this width, so the controller does nothing.\n")
     }
@@ -103,10 +103,12 @@ fn row(width: Str, fraction: Str, column: Size, verdict: Str, rate: Str) -> Text
   "{padded.trim_end()}\n"
 }
 
-fn ratio(section: Rounded) -> Text {
+fn ratio(section: RoundedSection) -> Text {
   claim result == ratio_text(section)
 
-  "{bracketed(section.controller.numerator)} / {bracketed(section.controller.denominator)}"
+  words = section.rounded.controller
+  fixed = if section.fixed_width is some(width) { " @ {width}" } else { "" }
+  "{bracketed(words.numerator)} / {bracketed(words.denominator)}{fixed}"
 }
 
 fn bracketed(words: [Integer]) -> Text {
@@ -168,7 +170,7 @@ spec fn trial_line(trial: Trial, column: Int) -> [u8] {
 spec fn fraction_entry(trial: Trial) -> [u8] {
   match trial.outcome {
     :overflows(fraction_bits) => slashed(fraction_bits)
-    :tested(sections, _) => slashed(sections.map(section => some(section.fraction_bits)))
+    :tested(sections, _) => slashed(sections.map(section => some(section.rounded.fraction_bits)))
   }
 }
 
@@ -178,13 +180,13 @@ spec fn bits_text(section: Size?) -> [u8] {
   if section is some(bits) { signed_decimal(bits) } else { "-" }
 }
 
-spec fn recommendation_text(width: Int, sections: [Rounded]) -> [u8] {
+spec fn recommendation_text(width: Int, sections: [RoundedSection]) -> [u8] {
   fraction = if sections.size == 1 {
-    bits = sections[0].fraction_bits
+    bits = sections[0].rounded.fraction_bits
     noun: [u8] = if bits == 1 { " fraction bit" } else { " fraction bits" }
     decimal_with_commas(bits) + noun
   } else {
-    slashed(sections.map(section => some(section.fraction_bits))) + " fraction bits"
+    slashed(sections.map(section => some(section.rounded.fraction_bits))) + " fraction bits"
   }
 
   "Recommended: "
@@ -199,12 +201,15 @@ spec fn recommendation_text(width: Int, sections: [Rounded]) -> [u8] {
 }
 
 // The warnings about the first `count` sections.
-spec fn warnings_text(sections: [Rounded], count: Int) -> [u8] {
+spec fn warnings_text(sections: [RoundedSection], count: Int) -> [u8] {
   decreases count
 
   if not 0 < count <= sections.size { return "" }
   earlier = warnings_text(sections, count - 1)
-  if any word in sections[count - 1].controller.numerator { word.value() != 0 } { return earlier }
+  if any word in sections[count - 1].rounded.controller.numerator { word.value() != 0 } {
+    return earlier
+  }
+
   whose: [u8] = if sections.size == 1 { "the" } else { "section " + signed_decimal(count) + "'s" }
   earlier
     + "Warning: "
@@ -212,9 +217,10 @@ spec fn warnings_text(sections: [Rounded], count: Int) -> [u8] {
     + " numerator is zero at this width, so the controller does nothing.\n"
 }
 
-spec fn ratio_text(section: Rounded) -> [u8] {
-  words = section.controller
-  "[" + listed(words.numerator) + "] / [" + listed(words.denominator) + "]"
+spec fn ratio_text(section: RoundedSection) -> [u8] {
+  words = section.rounded.controller
+  fixed: [u8] = if section.fixed_width is some(width) { " @ " + signed_decimal(width) } else { "" }
+  "[" + listed(words.numerator) + "] / [" + listed(words.denominator) + "]" + fixed
 }
 
 spec fn line(width: [u8], fraction: [u8], column: Int, rest: [u8]) -> [u8] {

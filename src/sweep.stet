@@ -2,15 +2,17 @@
 // so no width's verdict says anything about another's.
 import parallel
 import ./decay { Required, Verdict }
-import ./design { Design }
+import ./design { Design, Section }
 import ./fixed_point { Rounded, Width }
 import ./polynomial { Point, is_root, values }
 import ./transfer { Transfer }
 
+pub data RoundedSection { rounded: Rounded, fixed_width: Width? }
+
 // Both cases have an item for each section, in order. One that overflows has no fraction bits.
 pub type Outcome =
   | overflows(fraction_bits: List<Size?>)
-  | tested(sections: List<Rounded>, verdict: Verdict)
+  | tested(sections: List<RoundedSection>, verdict: Verdict)
 
 pub data Trial { width: Width, outcome: Outcome }
 
@@ -19,7 +21,7 @@ pub fn Trial.passes(self) -> Bool { @outcome is :tested(_, :passes(_)) }
 pub fn Trial.fraction_bits(self) -> List<Size?> {
   match @outcome {
     :overflows(fraction_bits) => fraction_bits
-    :tested(sections, _) => sections.map(section => some(section.fraction_bits))
+    :tested(sections, _) => sections.map(section => some(section.rounded.fraction_bits))
   }
 }
 
@@ -31,29 +33,52 @@ pub fn try_widths(given: Design, widths: [Width], required: Required) -> List<Tr
 }
 
 fn try_width(given: Design, width: Width, required: Required) -> Trial {
-  spec alone = given.controller.map(section => fixed_point.round(section, width))
+  spec alone = given.controller.map(section => round_section(section, width))
   claim result.width == width
 
   // Each section is rounded as it would be alone. The verdict is about the very integers that come
   // with it, and the plant as it was given.
   claim match result.outcome {
     :overflows(fraction_bits) =>
-      alone.has(none) and fraction_bits == alone.map(rounded => rounded?.fraction_bits)
-    :tested(sections, verdict) => alone == sections.map(rounded => some(rounded))
-      and verdict == judge_loop(sections.map(rounded => rounded.controller), given.plant, required)
+      alone.has(none) and fraction_bits == alone.map(section => section?.rounded.fraction_bits)
+    :tested(sections, verdict) => alone == sections.map(section => some(section))
+      and verdict
+        == judge_loop(sections.map(section => section.rounded.controller), given.plant, required)
   }
 
-  attempts = given.controller.map(section => fixed_point.round(section, width))
+  attempts = given.controller.map(section => round_section(section, width))
   sections = attempts.filter_map(attempt => attempt)
   if sections.size < attempts.size {
-    return Trial { width, outcome: :overflows(attempts.map(attempt => attempt?.fraction_bits)) }
+    return Trial {
+      width,
+      outcome: :overflows(attempts.map(attempt => attempt?.rounded.fraction_bits)),
+    }
   }
 
-  verdict = judge_loop(sections.map(rounded => rounded.controller), given.plant, required)
+  verdict = judge_loop(sections.map(section => section.rounded.controller), given.plant, required)
   Trial { width, outcome: :tested(sections, verdict) }
 }
 
-pub fn judge_loop(sections: [Transfer], plant: Transfer, required: Required) -> Verdict {
+fn round_section(section: Section, tried: Width) -> RoundedSection? {
+  claim result?.rounded == match section.fixed_width {
+    some(fixed) => fixed_point.round(section.exact, fixed)
+    none => fixed_point.round(section.exact, tried)
+  }
+
+  claim if result is some(found) { found.fixed_width == section.fixed_width }
+
+  rounded = try fixed_point.round(section.exact, section.fixed_width else tried)
+  RoundedSection { rounded, fixed_width: section.fixed_width }
+}
+
+// Rounds no section, fixed or not.
+pub fn judge_unrounded(given: Design, required: Required) -> Verdict {
+  claim result == judge_loop(given.controller.map(section => section.exact), given.plant, required)
+
+  judge_loop(given.controller.map(section => section.exact), given.plant, required)
+}
+
+fn judge_loop(sections: [Transfer], plant: Transfer, required: Required) -> Verdict {
   claim result == decay.judge(transfer.characteristic(transfer.cascade(sections), plant), required)
 
   // An unstable pole of a section or of the plant is never hidden by a zero of any of them.

@@ -33,3 +33,15 @@ test "a pole that the controller cancels exactly still fails" {
   expect recommend(trials_of("controller = [0.25 -0.5] / [1 0] plant = [1] / [1 -2]", [8, 32]))
     is none
 }
+
+test "a fixed section that overflows makes every width overflow" {
+  trials = trials_of("controller = [100] / [1] @ 7 * [0.001] / [1] plant = [1] / [1 0]", [4, 32])
+  expect trials[0].outcome is :overflows([none, some(3)])
+  expect trials[1].outcome is :overflows([none, some(31)])
+}
+
+test "the exact row doesn't round a fixed section" {
+  given = design.parse("controller = [0.3] / [1] @ 2 * [1] / [1] plant = [1] / [1 -1.3]")
+  expect judge_unrounded(given, decay.stability) is :not_stable
+  expect try_width(given, 32, decay.stability).passes()
+}

@@ -34,4 +34,4 @@ pub Widths is Shown, FromText {
   }
 }
 
-fn parse_width(text: Str) -> Width? { Width.of(try text.trim().parse_digits(10)) }
+pub fn parse_width(text: Str) -> Width? { Width.of(try text.trim().parse_digits(10)) }
