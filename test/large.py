@@ -45,3 +45,14 @@ report = run("controller = [1] / [1] plant = [1e-9999] / [1 -1]", "-w", "16")
 assert f"passes      < 0.{'9' * 9999}1\n" in report, report[:500]
 report = run("controller = [1e9999] / [1e-9999] plant = [1] / [1 0]", "-w", "16,65535")
 assert report.count("overflows") == 2, report
+
+# A long cascade, with the widest fixed word. Its first pole is the largest, and no zero moves it.
+sections = " * ".join(["[0.5 0] / [1 -0.75]"] + ["[0.5 -0.25] / [1 -0.5]"] * 15)
+report = run(f"controller = {sections} * [0] / [1] @ 65535 plant = [1] / [1]", "-w", "8")
+assert f"{'7/' * 16}65534  passes      < 0.750001\n" in report, report[:500]
+
+# Thousands of sections and factors, whose gains multiply to 1.
+sections = " * ".join(["[2] / [1] @ 3", "[0.5] / [1]"] * 1000)
+factors = " * ".join(["[0.1] / [1]", "[10] / [1]"] * 1000)
+report = run(f"controller = {sections} plant = {factors} * [0.25] / [1 -1]")
+assert report.count("passes      < 0.750001\n") == 32, report[:500]

@@ -9,6 +9,7 @@ import random
 import subprocess
 from collections import Counter
 from fractions import Fraction
+from functools import reduce
 
 
 def multiply(left, right):
@@ -35,9 +36,14 @@ def is_inside(polynomial, radius):
     return True
 
 
-def check_verdict(text, controller, plant, required):
-    products = [multiply(controller[i], plant[i]) for i in (0, 1)]
-    poles = [Fraction(a + b) for a, b in zip(*products)]
+def multiply_out(ratios):
+    return [reduce(multiply, sides) for sides in zip(*ratios)]
+
+
+def check_verdict(text, sections, factors, required):
+    above, below = multiply_out(sections + factors)
+    assert not any(above[: -len(below)]), "the loop isn't causal"
+    poles = [Fraction(a + b) for a, b in zip(above[-len(below) :], below, strict=True)]
     verdict, _, bound = (part.strip() for part in text.partition("<"))
     if poles[0] == 0:
         assert verdict == "ill-posed"
@@ -74,29 +80,62 @@ def random_ratio(rng, order):
     return [[f"{term:.{digits}g}" for term in side] for side in (numerator, denominator)]
 
 
+def lone_ratios(rng):
+    return [(random_ratio(rng, rng.randint(0, 4)), None)], [random_ratio(rng, rng.randint(0, 6))]
+
+
+def cascades(rng):
+    """Returns the sections, each with its fixed width or None, and the plant's factors."""
+    fixed = [None] + [rng.choice([None, None, 2, 7, 24, 70]) for _ in range(rng.randint(0, 3))]
+    sections = [(random_ratio(rng, rng.randint(0, 2)), width) for width in fixed]
+    factors = [random_ratio(rng, rng.randint(0, 2)) for _ in range(rng.randint(1, 2))]
+    if rng.random() < 0.5:
+        # A zero that isn't causal by itself, and a pole that it may cancel.
+        zero, pole = (["1", rng.choice(["-1", "-0.95", "0.5"])] for _ in range(2))
+        factors += [[zero, ["1"]], [["0", "0.5"], pole]]
+    rng.shuffle(sections)
+    rng.shuffle(factors)
+    return sections, factors
+
+
+def written_cascade(sections):
+    return " * ".join(written(ratio) + (f" @ {fixed}" if fixed else "") for ratio, fixed in sections)
+
+
+def exactly(ratio):
+    return [[Fraction(term) for term in side] for side in ratio]
+
+
 def expand(runs):
     ends = (run.split("-") for run in runs.split(","))
     return [width for run in ends for width in range(int(run[0]), int(run[-1]) + 1)]
 
 
-def check_loop(rng, seen):
-    texts = random_ratio(rng, rng.randint(0, 4)), random_ratio(rng, rng.randint(0, 6))
-    controller, plant = ([[Fraction(term) for term in side] for side in ratio] for ratio in texts)
+def check_loop(rng, draw, seen):
+    sections, factors = draw(rng)
+    controller, plant = [exactly(ratio) for ratio, _ in sections], [exactly(ratio) for ratio in factors]
+    fixed = [width for _, width in sections]
     widths = sorted(rng.sample(range(2, 20), 5)) + [rng.randint(20, 140)]
     required = rng.choice(["1", "0.99", "0.9", "0.7654321"])
     options = ["--widths", ",".join(map(str, widths)), "--decay", required]
-    source = f"controller = {written(texts[0])}\nplant = {written(texts[1])}\n"
+    source = f"controller = {written_cascade(sections)}\nplant = {' * '.join(map(written, factors))}\n"
     print(options, source, sep="\n", file=open("last-case", "w"))
     run = subprocess.run([os.environ["PROGRAM"], *options], input=source, capture_output=True, text=True)
 
     _, table, ending = run.stdout.split("\n\n")
-    exact, *rows = (line.split(maxsplit=2) for line in table.splitlines()[1:])
+    heading, exact, *rows = (line.split(maxsplit=2) for line in table.splitlines())
+    column = max(len(row[1]) for row in [heading, *rows])
+    for line, row in zip(table.splitlines(), [heading, exact, *rows]):
+        assert line == f"{row[0]:>5}  {row[1]:>{column}}  {row[2]}"
+
+    assert exact[:2] == ["exact", "-"]
     check_verdict(exact[2], controller, plant, Fraction(required))
     passing = []
     for width, (shown_width, shown_bits, text) in zip(widths, rows, strict=True):
-        bits, words = quantize(controller, width)
-        assert (shown_width, shown_bits) == (str(width), str(bits) if words else "-")
-        verdict = check_verdict(text, words, plant, Fraction(required)) if words else "overflows"
+        points, words = zip(*(quantize(ratio, own or width) for ratio, own in zip(controller, fixed)))
+        bits = "/".join("-" if point is None else str(point) for point in points)
+        assert (shown_width, shown_bits) == (str(width), bits)
+        verdict = check_verdict(text, list(words), plant, Fraction(required)) if all(words) else "overflows"
         assert text.startswith(verdict)
         seen[verdict] += 1
         if verdict == "passes":
@@ -107,18 +146,27 @@ def check_loop(rng, seen):
         listed = ending.splitlines()[0].removeprefix("Passing widths: ")
         assert expand(listed) == [width for width, _, _ in passing]
         width, bits, words = passing[0]
-        assert f"Recommended: {width} bits, with {bits} fraction bit" in ending
-        assert ending.endswith(f"controller = {written(words)}\n")
+        names = ["the"] if len(words) == 1 else [f"section {i + 1}'s" for i in range(len(words))]
+        assert ending.splitlines(keepends=True)[1:] == [
+            f"Recommended: {width} bits, with {bits} fraction bit{'' if bits == '1' else 's'}\n",
+            *(
+                f"Warning: {name} numerator is zero at this width, so the controller does nothing.\n"
+                for name, (above, _) in zip(names, words)
+                if not any(above)
+            ),
+            f"controller = {written_cascade(zip(words, fixed))}\n",
+        ]
     else:
         assert ending == "No tested width passes.\n"
 
 
-seen = Counter()
-for seed in range(400):
-    try:
-        check_loop(random.Random(seed), seen)
-    except Exception:
-        print(f"seed {seed}:", open("last-case").read())
-        raise
-print(dict(seen))
-assert all(seen[verdict] > 0 for verdict in ("passes", "too slow", "not stable", "overflows"))
+for draw in lone_ratios, cascades:
+    seen = Counter()
+    for seed in range(400):
+        try:
+            check_loop(random.Random(seed), draw, seen)
+        except Exception:
+            print(f"seed {seed}:", open("last-case").read())
+            raise
+    print(draw.__name__, dict(seen))
+    assert all(seen[verdict] > 0 for verdict in ("passes", "too slow", "not stable", "overflows"))
