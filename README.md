@@ -46,7 +46,7 @@ Here 15 bits pass and 16 don't. With no file, it reads standard input.
 | too slow | The loop is stable, but a pole is on or outside that radius. |
 | not stable | A pole is on or outside the unit circle, even if a zero cancels it. |
 | ill-posed | The instant gain around the loop is -1, so its equations have no solution. |
-| overflows | A coefficient doesn't fit the word, even with no fraction bits. |
+| overflows | A coefficient of some section doesn't fit its word, even with no fraction bits. |
 
 The `exact` row is the controller before rounding. The last line has the integers to load. For
 `[b0 b1 b2] / [a0 a1 a2]`, the controller turns the error e into
@@ -57,6 +57,39 @@ where a0 is 2 to the number of fraction bits: a shift, which needn't fit the wor
 about the coefficients only. Rounding or saturating the signals can still cause limit cycles.
 
 The exit code is 0 if a width passes, 1 if none does, 2 for bad input, and 3 if output was lost.
+
+## Cascades
+The controller and the plant may each be several ratios joined by `*`, on as many lines as you like.
+Each of the controller's ratios is a section, which is rounded by itself, with its own binary point.
+`@ 24` after a section fixes its width, from 2 to 65535. The others take the width that's being
+tried, so at least one must be left unfixed. This is examples/cascade.loop:
+
+    controller = [2.5 -2.4] / [1 -1] @ 24
+      * [0.3 0.3] / [1 -0.4]
+    plant = [1 -0.5] / [1] * [0.1] / [1 -1.8 0.81]
+
+Here two bits are too few for the second section:
+
+    $ ./loopbits examples/cascade.loop --widths 2-4,8 --decay 0.97
+    Required decay rate: below 0.97 per sample
+
+    width  fraction  verdict     decay rate
+    exact         -  passes      < 0.961203
+        2      21/1  too slow    < 0.983949
+        3      21/2  passes      < 0.961186
+        4      21/3  passes      < 0.961510
+        8      21/7  passes      < 0.961219
+
+    Passing widths: 3-4,8
+    Recommended: 3 bits, with 21/2 fraction bits
+    controller = [5242880 -5033165] / [2097152 -2097152] @ 24 * [1 1] / [4 -2]
+
+The fraction column has each section's fraction bits in order, with `-` for one that overflows. The
+`exact` row rounds no section, fixed or not. The last line can be pasted back as the controller.
+
+Sections are never merged or reordered, and no gain moves between them. Each must be causal by
+itself. The plant is multiplied out exactly, and only its whole product must be causal. Nothing
+cancels anywhere. In examples/motion.loop, three sections need 16 bits where one ratio needs 29.
 
 ## Speed
 The default 31 widths, on four cores, for stable loops whose coefficients have 16 digits:

@@ -13,8 +13,10 @@ import ./widths { Widths }
 
 // Decides exactly at which word widths a rounded controller keeps its loop stable.
 // FILE, or else standard input, lists the coefficients of z, highest power first:
-//   controller = [1.5 -1.2] / [1 -1]
-//   plant = [0.1] / [1 -0.9]
+//   controller = [2.5 -2.4] / [1 -1] @ 24 * [0.3 0.3] / [1 -0.4]
+//   plant = [1 -0.5] / [1] * [0.1] / [1 -1.8 0.81]
+// Each is one ratio, or several joined by *. Each of the controller's is a section,
+// which is rounded by itself. @ 24 fixes a section's width, and the rest take --widths.
 data Options {
   file: cli.FileOrDash?,
   widths: Widths = widths.usual,      // the widths to try, in bits, as in 8,12-16

@@ -3,6 +3,8 @@ import server/scenarios { CommandResult, run_command, start_command }
 
 const servo_bytes: [u8] = embed "../examples/servo.loop"
 const servo = servo_bytes.utf8_lossy()
+const cascade_bytes: [u8] = embed "../examples/cascade.loop"
+const cascade = cascade_bytes.utf8_lossy()
 const motion_bytes: [u8] = embed "../examples/motion.loop"
 const motion = motion_bytes.utf8_lossy()
 
@@ -273,5 +275,29 @@ test "a width is refused in the plant, or on every section" with scenarios {
       == refused("line 2, column 26: the plant isn't rounded, so it can't have a width")
     expect run_command("--widths 8", input: all_fixed)
       == refused("line 1, column 14: every section's width is fixed, which leaves no width to try")
+  })
+}
+
+test "the README's cascade runs as shown, and so does the help's" with scenarios {
+  expected = """
+    Required decay rate: below 0.97 per sample
+
+    width  fraction  verdict     decay rate
+    exact         -  passes      < 0.961203
+        2      21/1  too slow    < 0.983949
+        3      21/2  passes      < 0.961186
+        4      21/3  passes      < 0.961510
+        8      21/7  passes      < 0.961219
+
+    Passing widths: 3-4,8
+    Recommended: 3 bits, with 21/2 fraction bits
+    controller = [5242880 -5033165] / [2097152 -2097152] @ 24 * [1 1] / [4 -2]
+
+    """
+  with_tool(() => {
+    help = run_command("--help").stdout
+    from_help = help.lines().filter(line => line.contains(" = [")).join("\n")
+    expect run_command("--widths 2-4,8 --decay 0.97", input: each(cascade, from_help))
+      == CommandResult { stdout: expected }
   })
 }
