@@ -83,8 +83,11 @@ fn parse_controller(edit scanner: Scanner) -> List<Section> {
 
 fn parse_section(edit scanner: Scanner) -> Section {
   start = token_start(edit scanner)
-  ratio = parse_ratio(edit scanner)
-  exact = Transfer.from_ratio(ratio) catch problem { fail scanner.error_at(start, problem.message) }
+  (numerator, denominator) = parse_ratio(edit scanner)
+  exact = Transfer.from_decimals(numerator, denominator) catch problem {
+    fail scanner.error_at(start, problem.message)
+  }
+
   Section { exact, fixed_width: parse_fixed_width(edit scanner) }
 }
 
@@ -95,17 +98,22 @@ fn parse_fixed_width(edit scanner: Scanner) -> Width? {
     else fail scanner.error_at(start, "expected a width after `@`, a whole number from 2 to 65535")
 }
 
-// Only the whole product has to be causal.
 fn parse_plant(edit scanner: Scanner) -> Transfer {
   start = token_start(edit scanner)
-  var factors: List<Ratio> = [parse_ratio(edit scanner)]
-  while eat_times(edit scanner) { factors.push(parse_ratio(edit scanner)) }
+  var factors: List<Ratio> = [parse_factor(edit scanner)]
+  while eat_times(edit scanner) { factors.push(parse_factor(edit scanner)) }
 
   if scanner.skip_to_token() == '@' {
     fail scanner.error("the plant isn't rounded, so it can't have a width")
   }
 
-  Transfer.from_ratio(transfer.product(factors)) catch problem {
+  Transfer.from_factors(factors) catch problem { fail scanner.error_at(start, problem.message) }
+}
+
+fn parse_factor(edit scanner: Scanner) -> Ratio {
+  start = token_start(edit scanner)
+  (numerator, denominator) = parse_ratio(edit scanner)
+  Ratio.from_decimals(numerator, denominator) catch problem {
     fail scanner.error_at(start, problem.message)
   }
 }
@@ -118,14 +126,10 @@ fn eat_times(edit scanner: Scanner) -> Bool {
   true
 }
 
-fn parse_ratio(edit scanner: Scanner) -> Ratio {
-  start = token_start(edit scanner)
+fn parse_ratio(edit scanner: Scanner) -> (List<Number>, List<Number>) {
   numerator = parse_polynomial(edit scanner)
   scanner.expect_token("/")
-  denominator = parse_polynomial(edit scanner)
-  Ratio.from_decimals(numerator, denominator) catch problem {
-    fail scanner.error_at(start, problem.message)
-  }
+  (numerator, parse_polynomial(edit scanner))
 }
 
 fn parse_polynomial(edit scanner: Scanner) -> List<Number> {

@@ -9,6 +9,7 @@ import ./design { Design }
 import ./fixed_point { Width }
 import ./report
 import ./sweep
+import ./transfer
 import ./widths { Widths }
 
 // Decides exactly at which word widths a rounded controller keeps its loop stable.
@@ -52,7 +53,8 @@ fn main() -> u8 {
 // Prints the report, and returns the exit code.
 fn answer(given: Design, tried: [Width], required: Required) -> u8 {
   spec all_trials = sweep.try_widths(given, tried, required)
-  spec exact = sweep.judge_unrounded(given, required)
+  spec designed = transfer.cascade(given.controller.map(section => section.exact))
+  spec exact = decay.judge(transfer.characteristic(designed, given.plant), required)
   claim if succeeds {
     io.printed() is some(text)
       and report.is_report(text, required, exact, all_trials, sweep.recommend(all_trials))

@@ -98,7 +98,7 @@ pub proof fn has_no_root_outside(p: [Int]) {
   }
 }
 
-proof fn power_is_not_zero(z: Point, m: Int) {
+pub proof fn power_is_not_zero(z: Point, m: Int) {
   require m >= 0
   decreases m
   claim if m == 0 or z.above.norm() > 0 { monomial(z, m, 0).norm() > 0 }

@@ -73,8 +73,6 @@ fn round_section(section: Section, tried: Width) -> RoundedSection? {
 
 // Rounds no section, fixed or not.
 pub fn judge_unrounded(given: Design, required: Required) -> Verdict {
-  claim result == judge_loop(given.controller.map(section => section.exact), given.plant, required)
-
   judge_loop(given.controller.map(section => section.exact), given.plant, required)
 }
 

@@ -1,7 +1,7 @@
 // Transfer functions in z, and the loop that two of them close.
 import big { Integer }
 import ./number { Number }
-import ./polynomial { Complex, Point, first_terms, value_at, values }
+import ./polynomial { Complex, Point, first_terms, is_root, value_at, values }
 
 part proofs/transfer
 
@@ -35,7 +35,35 @@ pub fn Transfer.from_decimals(numerator: [Number], denominator: [Number]) -> Tra
   Transfer.from_ratio(Ratio.from_decimals(numerator, denominator))
 }
 
-pub fn Transfer.from_ratio(take ratio: Ratio) -> Transfer {
+// Multiplies the factors out. Only their whole product has to be causal.
+pub fn Transfer.from_factors(factors: [Ratio]) -> Transfer {
+  spec whole = product(factors)
+  spec extra = whole.numerator.size - whole.denominator.size
+  claim succeeds == every term in whole.numerator[..extra] { term.value() == 0 }
+  claim if succeeds {
+    result.numerator == whole.numerator[extra..] and result.denominator == whole.denominator
+  }
+
+  // No factor's pole or finite zero is lost, even if another factor cancels it.
+  claim if succeeds {
+    every z: Point {
+      every factor in factors {
+        (z.below.norm() == 0 or keeps_root(result.numerator, factor.numerator, z))
+          and keeps_root(result.denominator, factor.denominator, z)
+      }
+    }
+  }
+
+  causal = Transfer.from_ratio(product(factors))
+  proof leading_zeros_add_no_root(values(whole.numerator), values(causal.numerator))
+  causal
+}
+
+spec fn keeps_root(whole: [Integer], factor: [Integer], z: Point) -> Bool {
+  not is_root(values(factor), z) or is_root(values(whole), z)
+}
+
+fn Transfer.from_ratio(take ratio: Ratio) -> Transfer {
   spec given = old ratio
   spec extra = given.numerator.size - given.denominator.size
   claim succeeds == every term in given.numerator[..extra] { term.value() == 0 }
@@ -96,16 +124,21 @@ fn without_leading_zeros(terms: [Number]) -> [Number] {
   terms[terms.find_where(term => not term.digits.is_zero()) else terms.size..]
 }
 
-// Multiplies the factors out, and cancels nothing.
-pub fn product(factors: [Ratio]) -> Ratio {
+fn product(factors: [Ratio]) -> Ratio {
+  claim is_product(result.numerator, factors.map(factor => factor.numerator))
+  claim is_product(result.denominator, factors.map(factor => factor.denominator))
+
   Ratio {
     numerator: multiply(factors.map(factor => factor.numerator)),
     denominator: multiply(factors.map(factor => factor.denominator)),
   }
 }
 
-// The same, for sections that are each causal.
+// Multiplies the sections out, and cancels nothing.
 pub fn cascade(sections: [Transfer]) -> Transfer {
+  claim is_product(result.numerator, sections.map(section => section.numerator))
+  claim is_product(result.denominator, sections.map(section => section.denominator))
+
   Transfer {
     numerator: multiply(sections.map(section => section.numerator)),
     denominator: multiply(sections.map(section => section.denominator)),
@@ -113,14 +146,35 @@ pub fn cascade(sections: [Transfer]) -> Transfer {
 }
 
 fn multiply(polynomials: [List<Integer>]) -> List<Integer> {
+  require polynomials.all(terms => terms.size > 0)
+  claim is_product(result, polynomials)
+
   var so_far: List<Integer> = [Integer.from_int(1)]
-  for terms in polynomials {
-    var next = List.filled(so_far.size + terms.size - 1, Integer.from_int(0))
+  for i, terms in polynomials {
+    invariant so_far.size > 0 and is_product(so_far, polynomials[..i])
+
+    var next = zeros(so_far.size + terms.size - 1)
     add_product(edit next, so_far, terms)
     so_far = next
   }
 
   so_far
+}
+
+// Whether its degree is the sum of theirs, and its value at any point is the product of theirs.
+pub spec fn is_product(whole: [Integer], polynomials: [List<Integer>]) -> Bool {
+  whole.size == 1 + polynomials.sum(terms => terms.size - 1) and every z: Point {
+    value_at(values(whole), z) == product_of_values(polynomials, z)
+  }
+}
+
+pub spec fn product_of_values(polynomials: [List<Integer>], z: Point) -> Complex {
+  claim if any terms in polynomials { is_root(values(terms), z) } {
+    result == Complex { re: 0, im: 0 }
+  }
+
+  last = polynomials.last() else return Complex { re: 1, im: 0 }
+  product_of_values(polynomials[..polynomials.size - 1], z).times(value_at(values(last), z))
 }
 
 // Returns the polynomial whose roots are the poles of the loop under negative feedback.
@@ -131,12 +185,7 @@ pub fn characteristic(controller: Transfer, plant: Transfer) -> List<Integer> {
   claim result.size == controller.denominator.size + plant.denominator.size - 1
   claim every z: Point { value_at(values(result), z) == loop_at(controller, plant, z) }
 
-  var sum =
-    List.filled(controller.denominator.size + plant.denominator.size - 1, Integer.from_int(0))
-  prove every z: Point { value_at(values(sum), z) == Complex { re: 0, im: 0 } } by {
-    polynomial.zeros_have_no_value(values(sum), z, sum.size)
-  }
-
+  var sum = zeros(controller.denominator.size + plant.denominator.size - 1)
   add_product(edit sum, controller.denominator, plant.denominator)
   add_product(edit sum, controller.numerator, plant.numerator)
   sum
@@ -150,6 +199,15 @@ pub spec fn loop_at(controller: Transfer, plant: Transfer, z: Point) -> Complex 
 
 spec fn product_at(left: [Int], right: [Int], z: Point) -> Complex {
   value_at(left, z).times(value_at(right, z))
+}
+
+fn zeros(size: Size) -> List<Integer> {
+  claim result.size == size
+  claim every z: Point { value_at(values(result), z) == Complex { re: 0, im: 0 } } by {
+    polynomial.zeros_have_no_value(values(result), z, size)
+  }
+
+  List.filled(size, Integer.from_int(0))
 }
 
 fn add_product(edit sum: [Integer], left: [Integer], right: [Integer]) {

@@ -49,3 +49,34 @@ proof fn next_term(sum: [Int], start: [Int], p: [Int], q: [Int], i: Int) {
   require 0 <= i < p.size, has_products(sum, start, p, q, i, q.size)
   claim has_products(sum, start, p, q, i + 1, 0)
 }
+
+proof fn leading_zeros_add_no_root(padded: [Int], p: [Int]) {
+  spec extra = padded.size - p.size
+
+  require extra >= 0, p == padded[extra..], every term in padded[..extra] { term == 0 }
+
+  claim every z: Point {
+    if z.below.norm() > 0 and is_root(padded, z) { is_root(p, z) }
+  } by {
+    padding_scales_the_value(padded, p, z, padded.size)
+    polynomial.monomial_of_inverse(z, extra, 0)
+    polynomial.power_is_not_zero(z.inverse(), extra)
+    polynomial.norms_multiply(value_at(p, z), polynomial.monomial(z, 0, extra))
+  }
+}
+
+proof fn padding_scales_the_value(padded: [Int], p: [Int], z: Point, count: Int) {
+  spec extra = padded.size - p.size
+
+  require extra >= 0, p == padded[extra..], every term in padded[..extra] { term == 0 }
+  require 0 <= count <= padded.size
+  decreases count
+
+  claim first_terms(padded, z, count)
+    == first_terms(p, z, count - extra).times(polynomial.monomial(z, 0, extra))
+
+  if count > 0 { padding_scales_the_value(padded, p, z, count - 1) }
+  if count > extra {
+    polynomial.monomials_multiply(z, padded.size - count, count - 1 - extra, 0, extra)
+  }
+}
