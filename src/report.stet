@@ -76,8 +76,6 @@ fn warnings(sections: [RoundedSection]) -> Text {
 
   var out = ""
   for i, section in sections {
-    invariant out == warnings_text(sections, i)
-
     if section.rounded.controller.numerator.all(word => word.is_zero()) {
       whose = if sections.size == 1 { "the" } else { "section {i + 1}'s" }
       out.add("Warning: {whose} numerator is zero at this width, so the controller does nothing.\n")

@@ -151,6 +151,7 @@ fn multiply(polynomials: [List<Integer>]) -> List<Integer> {
 
   var so_far: List<Integer> = [Integer.from_int(1)]
   for i, terms in polynomials {
+    // Each pass multiplies the value by one more polynomial's.
     invariant so_far.size > 0 and is_product(so_far, polynomials[..i])
 
     var next = zeros(so_far.size + terms.size - 1)
