@@ -49,7 +49,7 @@ Here 15 bits pass and 16 don't. With no file, it reads standard input.
 | overflows | A coefficient of some section doesn't fit its word, even with no fraction bits. |
 
 The `exact` row is the controller before rounding. The last line has the integers to load. For
-`[b0 b1 b2] / [a0 a1 a2]`, the controller turns the error e into
+`[b0 b1 b2] / [a0 a1 a2]`, the controller, or one section of it, turns its input e into
 
     u[k] = (b0 e[k] + b1 e[k-1] + b2 e[k-2] - a1 u[k-1] - a2 u[k-2]) / a0
 
@@ -110,19 +110,26 @@ Proved, for every run that finishes, and given the claims of Stet's own librarie
   a positive factor, and none of its divisions leaves a remainder.
 - **The polynomial that's tested is your loop's.** It's Dc Dp + Nc Np, the product of the
   denominators plus that of the numerators, from that width's own integers and the unrounded plant,
-  whichever other widths are tried. Turning a ratio of decimals into integers keeps its value, and
-  fails only if its denominator is zero or it isn't causal.
+  whichever other widths are tried. The `exact` row's is from the unrounded sections. Turning a
+  section's decimals into integers keeps its value, and fails only if its denominator is zero or it
+  isn't causal. A plant's factor keeps its value too, and fails only for a zero denominator.
+- **Multiplying out is exact, and cancels nothing.** At every point, the product of the sections'
+  numerators or denominators, or of the plant's, is the product of their values. A plant is then
+  refused only if that whole ratio isn't causal.
+- **Each section is rounded as it would be alone,** at its fixed width or else the one being tried.
+  A width overflows exactly when one of its sections does.
 - **Rounding is the best that fits.** Each stored integer fits the word and is the nearest to the
   design, or the even one in a tie. More fraction bits, up to all but the sign, would overflow, and
-  "overflows" means that every binary point would.
+  a section overflows only if every binary point would.
 - **A bound is below 1, and at most the required rate if the width passes.** The textbook test fails
   at one unit less in its last place. It has over six places only if the test fails at the highest
   bound that one place fewer could show.
 - **The recommendation is the narrowest width that passed.** There's none, and the exit code is 1,
   only if none passed.
-- **The report shows what was found.** Each row has its own width's verdict and bound, digit for
-  digit. The widths that are listed as passing are the ones that passed, and the last line has the
-  very integers that were tested.
+- **The report shows what was found.** Each row has its own width's fraction bits, verdict and
+  bound, digit for digit. The widths that are listed as passing are the ones that passed, each zero
+  numerator of the recommended width gets its warning, and the last line has the very integers that
+  were tested, section by section, with their fixed widths.
 
 The first of these is stated as a margin that keeps the polynomial away from zero, at every complex
 point with rational parts on or outside the circle. The last step, that a continuous function then
@@ -133,9 +140,11 @@ Only tested:
   only tested that no good width is turned down, and that no smaller bound would be true. The
   program is compared with polynomials built from known roots, and with Routh's criterion on exact
   fractions (test/reference.py).
+- That reordering the sections or the plant's factors changes no verdict or bound, and that the last
+  line, pasted back, gives the recommended width's.
 - That every run finishes without a panic, and that the divisions keep the integers short.
-- Reading the file and the options, up to a number's significant digits and its power of ten. From
-  there on, its value is proved to be exact.
+- Reading the file and the options, with each `*` and `@`, up to a number's significant digits and
+  its power of ten. From there on, its value is proved to be exact.
 - Shortening a list of widths to ranges such as `17-18`, the order of the widths, and exit codes 2
   and 3.
 
