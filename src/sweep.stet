@@ -47,13 +47,15 @@ fn try_width(given: Design, width: Width, required: Required) -> Trial {
   }
 
   attempts = given.controller.map(section => round_section(section, width))
-  sections = attempts.filter_map(attempt => attempt)
-  if sections.size < attempts.size {
+  if attempts.any(attempt => attempt is none) {
     return Trial {
       width,
       outcome: :overflows(attempts.map(attempt => attempt?.rounded.fraction_bits)),
     }
   }
+
+  var sections = List<RoundedSection>()
+  for attempt in take attempts { sections.push(attempt else panic("none overflowed")) }
 
   verdict = judge_loop(sections.map(section => section.rounded.controller), given.plant, required)
   Trial { width, outcome: :tested(sections, verdict) }
@@ -76,11 +78,12 @@ pub fn judge_unrounded(given: Design, required: Required) -> Verdict {
   judge_loop(given.controller.map(section => section.exact), given.plant, required)
 }
 
-fn judge_loop(sections: [Transfer], plant: Transfer, required: Required) -> Verdict {
-  claim result == decay.judge(transfer.characteristic(transfer.cascade(sections), plant), required)
+fn judge_loop(take sections: List<Transfer>, plant: Transfer, required: Required) -> Verdict {
+  claim result
+    == decay.judge(transfer.characteristic(transfer.cascade(old sections), plant), required)
 
   // An unstable pole of a section or of the plant is never hidden by a zero of any of them.
-  spec parts = sections + [plant]
+  spec parts = old sections + [plant]
   claim if result is :passes(_) | :too_slow(_) {
     every z: Point {
       if z.is_outside() {

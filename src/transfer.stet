@@ -128,6 +128,7 @@ fn product(factors: [Ratio]) -> Ratio {
   claim is_product(result.numerator, factors.map(factor => factor.numerator))
   claim is_product(result.denominator, factors.map(factor => factor.denominator))
 
+  if factors is [only] { return only }
   Ratio {
     numerator: multiply(factors.map(factor => factor.numerator)),
     denominator: multiply(factors.map(factor => factor.denominator)),
@@ -135,10 +136,12 @@ fn product(factors: [Ratio]) -> Ratio {
 }
 
 // Multiplies the sections out, and cancels nothing.
-pub fn cascade(sections: [Transfer]) -> Transfer {
-  claim is_product(result.numerator, sections.map(section => section.numerator))
-  claim is_product(result.denominator, sections.map(section => section.denominator))
+pub fn cascade(take sections: List<Transfer>) -> Transfer {
+  claim is_product(result.numerator, (old sections).map(section => section.numerator))
+  claim is_product(result.denominator, (old sections).map(section => section.denominator))
 
+  // This runs for every width, so a lone section is neither multiplied nor copied.
+  if sections.size == 1 { return sections.remove(0) }
   Transfer {
     numerator: multiply(sections.map(section => section.numerator)),
     denominator: multiply(sections.map(section => section.denominator)),
