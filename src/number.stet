@@ -48,6 +48,24 @@ pub fn Number.scaled(self, places: Size) -> Integer {
   @digits.mul(power_of_ten(places - @places))
 }
 
+// Returns the same number with the fewest places.
+pub fn Number.without_trailing_zeros(self) -> Number {
+  // There may be tens of thousands of zeros, so they're dropped in runs.
+  var shortest = self, run = @places
+  while run > 0 {
+    division =
+      shortest.digits.div_rem_truncated(power_of_ten(run)) else panic("a power of ten isn't 0")
+    if division.remainder.is_zero() {
+      shortest = Number { digits: division.quotient, places: shortest.places - run }
+      run = min(run, shortest.places)
+    } else {
+      run /= 2
+    }
+  }
+
+  shortest
+}
+
 pub Number is Shown {
   fn text(self) -> Text {
     claim result == written(self)

@@ -30,6 +30,15 @@ test "a printed number reads back with the same value" (digits: Int, places: u8)
   expect parse("{number}").scaled(places) == number.digits
 }
 
+test "dropping trailing zeros gives the number that a reader would" (
+  n: Int,
+  zeros: u8,
+  places: u8,
+) {
+  number = Number { digits: Integer.from_int(n).mul(power_of_ten(zeros)), places }
+  expect number.without_trailing_zeros() == parse("{number}")
+}
+
 type Digit = zero | other(u8)  // Runs of zeros are what a reader trims, so they're made common.
 type Exponent = Int where -50 <= it <= 50
 
