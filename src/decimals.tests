@@ -36,3 +36,39 @@ test "a section keeps its leading zeros and its fixed width" {
   expect "{shown.numerator} / {shown.denominator}" == "[0, 0.296875, 0] / [1, -0.5, 0]"
   expect shown.fixed_width == 8
 }
+
+// Returns the numerators of a loop that passes at this width.
+fn numerators(source: Str, width: Width, required: Required = decay.stability) -> Text {
+  given = design.parse(source)
+  best = sweep.recommend(sweep.try_widths(given, [width], required)) else panic("it passes")
+  shown = of_trial(best, given.plant, required) else panic("it was tested")
+  "{shown.map(section => section.numerator)}"
+}
+
+// The loop's pole is 1.1 - 1e8 gain.
+test "a gain that eight places would drop is exact" {
+  expect numerators("controller = [1.23e-9] / [1] plant = [1e8] / [1 -1.1]", 30)
+    == "[[0.00000000186264514923095703125]]"
+}
+
+// The loop's pole is the plant's less 2^-9, and eight places would add 5e-9 to it.
+fn near_a_tie(plant_pole: Str) -> Text {
+  "controller = [0.001953125] / [1] plant = [1] / [1 -{plant_pole}]"
+}
+
+test "eight places are kept unless they change the verdict or the bound" {
+  expect numerators(near_a_tie("0.501953119"), 10) == "[[0.00195312]]"
+  expect numerators(near_a_tie("0.501953120"), 10) == "[[0.001953125]]"
+  expect numerators(near_a_tie("1.001953120"), 10) == "[[0.001953125]]"
+}
+
+test "eight places are judged at the required rate" {
+  source = near_a_tie("0.501953620")
+  expect numerators(source, 10) == "[[0.00195312]]"
+  expect numerators(source, 10, Required { radius: number.parse("0.5000005") }) == "[[0.001953125]]"
+}
+
+test "if one section has to be exact, they all are" {
+  source = "controller = [1.23e-9] / [1] * [0.3] / [1] @ 12 plant = [4e8] / [1 -1.1]"
+  expect numerators(source, 30) == "[[0.00000000186264514923095703125], [0.2998046875]]"
+}
