@@ -1,10 +1,11 @@
-// loopbits [--widths LIST] [--decay RATE] [FILE]
+// loopbits [--widths LIST] [--decay RATE] [--decimals] [FILE]
 //
 // Exits with 0 if a width passes, 1 if none does, 2 for bad input and 3 if output was lost.
 import cli
 import io
 import system
 import ./decay { Required }
+import ./decimals
 import ./design { Design }
 import ./fixed_point { Width }
 import ./report
@@ -22,6 +23,7 @@ data Options {
   file: cli.FileOrDash?,
   widths: Widths = widths.usual,      // the widths to try, in bits, as in 8,12-16
   decay: Required = decay.stability,  // the radius that every pole must be strictly inside
+  decimals: Bool,                     // divide the last line's integers by their section's a0
 }
 
 Options is cli.Cli {
@@ -45,19 +47,26 @@ fn main() -> u8 {
     return io.report(2, "loopbits: {system.unquoted_line(e.message)}")
   }
 
-  answer(given, options.widths.list, options.decay) catch e {
+  answer(given, options.widths.list, options.decay, options.decimals) catch e {
     io.report(3, "loopbits: the output is incomplete: {e}")
   }
 }
 
 // Prints the report, and returns the exit code.
-fn answer(given: Design, tried: [Width], required: Required) -> u8 {
+fn answer(given: Design, tried: [Width], required: Required, wants_decimals: Bool) -> u8 {
   spec all_trials = sweep.try_widths(given, tried, required)
   spec designed = transfer.cascade(given.controller.map(section => section.exact))
   spec exact = decay.judge(transfer.characteristic(designed, given.plant), required)
+  spec narrowest = sweep.recommend(all_trials)
+  spec divided = if wants_decimals and narrowest is some(trial) {
+    decimals.of_trial(trial, given.plant, required)
+  } else {
+    none
+  }
+
   claim if succeeds {
     io.printed() is some(text)
-      and report.is_report(text, required, exact, all_trials, sweep.recommend(all_trials))
+      and report.is_report(text, required, exact, all_trials, narrowest, divided)
   }
 
   claim if succeeds {
@@ -67,6 +76,12 @@ fn answer(given: Design, tried: [Width], required: Required) -> u8 {
   unrounded = sweep.judge_unrounded(given, required)
   trials = sweep.try_widths(given, tried, required)
   best = sweep.recommend(trials)
-  io.write_stdout(report.render(required, unrounded, trials, best))
+  in_decimals = if wants_decimals and best is some(trial) {
+    decimals.of_trial(trial, given.plant, required)
+  } else {
+    none
+  }
+
+  io.write_stdout(report.render(required, unrounded, trials, best, in_decimals))
   if best is none { 1 } else { 0 }
 }

@@ -301,3 +301,165 @@ test "the README's cascade runs as shown, and so does the help's" with scenarios
       == CommandResult { stdout: expected }
   })
 }
+
+test "--decimals divides the last line's integers by a0" with scenarios {
+  source = """
+    controller = [0.3 -0.21] / [1 -0.5]
+    plant = [0.5] / [1 -0.9]
+
+    """
+  expected = """
+    Required decay rate: below 1 per sample
+
+    width  fraction  verdict     decay rate
+    exact         -  passes      < 0.838601
+        8         7  passes      < 0.842740
+
+    Passing widths: 8
+    Recommended: 8 bits, with 7 fraction bits
+    controller = [0.296875 -0.2109375] / [1 -0.5]
+
+    """
+  with_tool(() => {
+    expect run_command("--widths 8 --decimals", input: source) == CommandResult { stdout: expected }
+  })
+}
+
+test "decimals are rounded to eight places" with scenarios {
+  expected = """
+    Required decay rate: below 0.997 per sample
+
+    width  fraction  verdict     decay rate
+    exact         -  passes      < 0.996625
+       14        10  not stable
+       15        11  passes      < 0.995059
+       16        12  too slow    < 0.998285
+
+    Passing widths: 15
+    Recommended: 15 bits, with 11 fraction bits
+    controller = [2.41064453 -4.74316406 2.33300781] / [1 -1.81884766 0.81884766]
+
+    """
+  with_tool(() => {
+    expect run_command("--decimals servo.loop --widths 14,15,16 --decay 0.997")
+      == CommandResult { stdout: expected }
+  })
+}
+
+test "each section is divided by its own a0, and keeps its fixed width" with scenarios {
+  source = """
+    controller = [2.5 -2.4] / [1 -1] @ 8 * [0.3 0.3] / [1 -0.4]
+    plant = [1 -0.5] / [1] * [0.1] / [1 -1.8 0.81]
+
+    """
+  expected = """
+    Required decay rate: below 0.97 per sample
+
+    width  fraction  verdict     decay rate
+    exact         -  passes      < 0.961203
+        2       5/1  too slow    < 0.982832
+        3       5/2  passes      < 0.963701
+        4       5/3  passes      < 0.964025
+
+    Passing widths: 3-4
+    Recommended: 3 bits, with 5/2 fraction bits
+    controller = [2.5 -2.40625] / [1 -1] @ 8 * [0.25 0.25] / [1 -0.5]
+
+    """
+  with_tool(() => {
+    expect run_command("--widths 2,3,4 --decay 0.97 --decimals", input: source)
+      == CommandResult { stdout: expected }
+  })
+}
+
+test "decimals keep whole numbers, leading zeros and warnings" with scenarios {
+  source = """
+    controller = [10] / [1] * [-0.01] / [1] * [4] / [-2 1]
+    plant = [1] / [1 -0.5]
+
+    """
+  expected = """
+    Required decay rate: below 1 per sample
+
+    width  fraction  verdict     decay rate
+    exact         -  passes      < 0.670821
+        4     -/3/2  overflows
+        5     0/4/3  passes      < 0.500001
+
+    Passing widths: 5
+    Recommended: 5 bits, with 0/4/3 fraction bits
+    Warning: section 2's numerator is zero at this width, so the controller does nothing.
+    controller = [10] / [1] * [0] / [1] * [0 -2] / [1 -0.5]
+
+    """
+  with_tool(() => {
+    expect run_command("--widths 4,5 --decimals", input: source)
+      == CommandResult { stdout: expected }
+  })
+}
+
+test "a decimal that's halfway goes to the even digit" with scenarios {
+  source = """
+    controller = [0.001953125 -0.005859375] / [1 -0.25]
+    plant = [1] / [1 -0.5]
+
+    """
+  expected = """
+    Required decay rate: below 1 per sample
+
+    width  fraction  verdict     decay rate
+    exact         -  passes      < 0.518083
+       10         9  passes      < 0.518083
+
+    Passing widths: 10
+    Recommended: 10 bits, with 9 fraction bits
+    controller = [0.00195312 -0.00585938] / [1 -0.25]
+
+    """
+  with_tool(() => {
+    expect run_command("--widths 10 --decimals", input: source)
+      == CommandResult { stdout: expected }
+  })
+}
+
+test "--decimals changes nothing if no width passes" with scenarios {
+  source = """
+    controller = [3] / [1]
+    plant = [1] / [1 -0.5]
+
+    """
+  expected = """
+    Required decay rate: below 1 per sample
+
+    width  fraction  verdict     decay rate
+    exact         -  not stable
+        2         -  overflows
+        8         5  not stable
+
+    No tested width passes.
+
+    """
+  with_tool(() => {
+    expect run_command("--widths 2,8 --decimals", input: source)
+      == CommandResult { exit_code: 1, stdout: expected }
+  })
+}
+
+test "--decimals takes no value" with scenarios {
+  with_tool(() => {
+    expect run_command("servo.loop --decimals=4")
+      == refused("--decimals doesn't take a value (see --help)")
+  })
+}
+
+// At eight places, this controller's bound would be 0.997754.
+test "decimals that would have another bound when pasted back are exact" with scenarios {
+  plant = motion[(motion.find_bytes("plant =") else panic("it has one"))..]
+  with_tool(() => {
+    output = run_command("-w 32 --decimals", input: motion).stdout
+    controller = output.lines().last() else panic("there's a report")
+    again = run_command("-w 2", input: "{controller} {plant}")
+    expect output.contains("   32  28/30/30  passes      < 0.997755\n")
+    expect again.stdout.contains("exact         -  passes      < 0.997755\n")
+  })
+}

@@ -1,20 +1,28 @@
 // What the command prints.
 import big { Integer }
 import ./decay { Required, Verdict }
+import ./decimals { DecimalSection }
 import ./fixed_point { Width }
-import ./number { written }
+import ./number { Number, written }
 import ./sweep { RoundedSection, Trial }
 import ./widths { Widths }
 
-pub fn render(required: Required, unrounded: Verdict, trials: [Trial], best: Trial?) -> Text {
-  claim is_report(result, required, unrounded, trials, best)
+// The last line has the best trial's integers, unless it's also given in decimals.
+pub fn render(
+  required: Required,
+  unrounded: Verdict,
+  trials: [Trial],
+  best: Trial?,
+  in_decimals: List<DecimalSection>?,
+) -> Text {
+  claim is_report(result, required, unrounded, trials, best, in_decimals)
 
   out = verdict_table(required, unrounded, trials)
   some(Trial { width, outcome: :tested(sections, _) }) =
     best else return out + "\nNo tested width passes.\n"
 
   passing = Widths { list: trials.filter(trial => trial.passes()).map(trial => trial.width) }
-  out + "\nPassing widths: {passing}\n" + recommendation(width, sections)
+  out + "\nPassing widths: {passing}\n" + recommendation(width, sections, in_decimals)
 }
 
 fn verdict_table(required: Required, unrounded: Verdict, trials: [Trial]) -> Text {
@@ -57,8 +65,12 @@ fn fractions(sections: [Size?]) -> Text {
   sections.map(section => if section is some(bits) { "{bits}" } else { "-" }).join("/")
 }
 
-fn recommendation(width: Width, sections: [RoundedSection]) -> Text {
-  claim result == recommendation_text(width, sections)
+fn recommendation(
+  width: Width,
+  sections: [RoundedSection],
+  in_decimals: List<DecimalSection>?,
+) -> Text {
+  claim result == recommendation_text(width, sections) + last_line(sections, in_decimals)
 
   fraction = if sections is [only] {
     only.rounded.fraction_bits.with_noun("fraction bit", "fraction bits")
@@ -67,7 +79,11 @@ fn recommendation(width: Width, sections: [RoundedSection]) -> Text {
   }
 
   // The last line can be pasted into a loop's file.
-  controller = sections.map(section => ratio(section)).join(" * ")
+  controller = match in_decimals {
+    some(divided) => divided.map(section => decimal_ratio(section)).join(" * ")
+    none => sections.map(section => ratio(section)).join(" * ")
+  }
+
   "Recommended: {width} bits, with {fraction}\n{warnings(sections)}controller = {controller}\n"
 }
 
@@ -105,8 +121,23 @@ fn ratio(section: RoundedSection) -> Text {
   claim result == ratio_text(section)
 
   words = section.rounded.controller
-  fixed = if section.fixed_width is some(width) { " @ {width}" } else { "" }
-  "{bracketed(words.numerator)} / {bracketed(words.denominator)}{fixed}"
+  "{bracketed(words.numerator)} / {bracketed(words.denominator)}{at_width(section.fixed_width)}"
+}
+
+fn decimal_ratio(section: DecimalSection) -> Text {
+  claim result == decimal_ratio_text(section)
+
+  "[{spaced(section.numerator)}] / [{spaced(section.denominator)}]{at_width(section.fixed_width)}"
+}
+
+fn at_width(fixed_width: Width?) -> Text {
+  if fixed_width is some(width) { " @ {width}" } else { "" }
+}
+
+fn spaced(numbers: [Number]) -> Text {
+  claim result == listed_decimals(numbers)
+
+  numbers.map(term => "{term}").join(" ")
 }
 
 fn bracketed(words: [Integer]) -> Text {
@@ -116,14 +147,15 @@ fn bracketed(words: [Integer]) -> Text {
 }
 
 // Whether the text is each trial's own verdict and bound, the widths that passed, and the best
-// one's integers. `Widths.text` is shared with the code, so how that list is abbreviated is only
-// tested.
+// one's integers or decimals. `Widths.text` is shared with the code, so how that list is
+// abbreviated is only tested.
 pub spec fn is_report(
   text: [u8],
   required: Required,
   unrounded: Verdict,
   trials: [Trial],
   best: Trial?,
+  in_decimals: List<DecimalSection>?,
 ) -> Bool {
   start = table_text(required, unrounded, trials, column_size(trials))
   if best is some(Trial { width, outcome: :tested(sections, _) }) {
@@ -134,6 +166,7 @@ pub spec fn is_report(
         + Widths { list: passed.map(trial => trial.width) }.text()
         + "\n"
         + recommendation_text(width, sections)
+        + last_line(sections, in_decimals)
   } else {
     text == start + "\nNo tested width passes.\n"
   }
@@ -193,9 +226,15 @@ spec fn recommendation_text(width: Int, sections: [RoundedSection]) -> [u8] {
     + fraction
     + "\n"
     + warnings_text(sections, sections.size)
-    + "controller = "
-    + sections.map(section => ratio_text(section)).join(" * ")
-    + "\n"
+}
+
+spec fn last_line(sections: [RoundedSection], in_decimals: List<DecimalSection>?) -> [u8] {
+  controller = match in_decimals {
+    some(divided) => divided.map(section => decimal_ratio_text(section)).join(" * ")
+    none => sections.map(section => ratio_text(section)).join(" * ")
+  }
+
+  "controller = " + controller + "\n"
 }
 
 // The warnings about the first `count` sections.
@@ -217,8 +256,20 @@ spec fn warnings_text(sections: [RoundedSection], count: Int) -> [u8] {
 
 spec fn ratio_text(section: RoundedSection) -> [u8] {
   words = section.rounded.controller
-  fixed: [u8] = if section.fixed_width is some(width) { " @ " + signed_decimal(width) } else { "" }
-  "[" + listed(words.numerator) + "] / [" + listed(words.denominator) + "]" + fixed
+  section_text(listed(words.numerator), listed(words.denominator), section.fixed_width)
+}
+
+spec fn decimal_ratio_text(section: DecimalSection) -> [u8] {
+  section_text(
+    listed_decimals(section.numerator),
+    listed_decimals(section.denominator),
+    section.fixed_width,
+  )
+}
+
+spec fn section_text(numerator: [u8], denominator: [u8], fixed_width: Width?) -> [u8] {
+  fixed: [u8] = if fixed_width is some(width) { " @ " + signed_decimal(width) } else { "" }
+  "[" + numerator + "] / [" + denominator + "]" + fixed
 }
 
 spec fn line(width: [u8], fraction: [u8], column: Int, rest: [u8]) -> [u8] {
@@ -237,3 +288,5 @@ spec fn wording(verdict: Verdict) -> [u8] {
 spec fn listed(words: [Integer]) -> [u8] {
   words.map(word => signed_decimal(word.value())).join(" ")
 }
+
+spec fn listed_decimals(numbers: [Number]) -> [u8] { numbers.map(term => written(term)).join(" ") }

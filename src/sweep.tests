@@ -105,7 +105,7 @@ test "the last line, pasted back, has its width's verdict" (
   trial = try_width(joined(sections, factors), width, decay.stability)
   if not trial.passes() { return }
 
-  text = report.render(decay.stability, :not_stable, [trial], trial)
+  text = report.render(decay.stability, :not_stable, [trial], trial, none)
   last_line = text.lines().last() else panic("there's a report")
   pasted = design.parse("{last_line}\nplant = {factors.join(" * ")}")
   expect judge_unrounded(pasted, decay.stability) == verdict_of(trial)
