@@ -2,6 +2,8 @@
 """Runs large loops, whose poles are known, through the built program on one core and on all."""
 import os
 import subprocess
+from decimal import Decimal
+from fractions import Fraction
 
 
 def run(source, *options):
@@ -56,3 +58,12 @@ sections = " * ".join(["[2] / [1] @ 3", "[0.5] / [1]"] * 1000)
 factors = " * ".join(["[0.1] / [1]", "[10] / [1]"] * 1000)
 report = run(f"controller = {sections} plant = {factors} * [0.25] / [1 -1]")
 assert report.count("passes      < 0.750001\n") == 32, report[:500]
+report = run(f"controller = {sections} plant = {factors} * [0.25] / [1 -1]", "-w", "8", "--decimals")
+assert report.endswith(f"\ncontroller = {sections}\n"), report[:500]
+
+# The widest word in decimals. Eight places do for the first plant, but put the second on the edge.
+report = run("controller = [0.3] / [1] plant = [1] / [1 -0.3333333]", "-w", "65535", "--decimals")
+assert report.endswith("\ncontroller = [0.3] / [1]\n"), report[:500]
+report = run("controller = [0.3] / [1] plant = [1] / [1 -1.3]", "-w", "65534", "--decimals")
+gain = report.splitlines()[-1].removeprefix("controller = [").removesuffix("] / [1]")
+assert Fraction(Decimal(gain)) * 2**65533 == round(Fraction(3, 10) * 2**65533), report[:500]

@@ -98,6 +98,14 @@ def cascades(rng):
     return sections, factors
 
 
+def faint_cascades(rng):
+    """The same, with much of the gain moved to the plant, so that the controller's places matter."""
+    sections, factors = cascades(rng)
+    shift = rng.randint(2, 9)
+    gain = [[f"{rng.uniform(1, 9):.3f}e-{shift}"], ["1"]]
+    return sections + [(gain, 48)], factors + [[[f"1e{shift}"], ["1"]]]
+
+
 def written_cascade(sections):
     return " * ".join(written(ratio) + (f" @ {fixed}" if fixed else "") for ratio, fixed in sections)
 
@@ -111,6 +119,44 @@ def expand(runs):
     return [width for run in ends for width in range(int(run[0]), int(run[-1]) + 1)]
 
 
+def in_decimals(words, places):
+    def spelled(word, lead):
+        digits = round(Fraction(word, lead) * 10**places)
+        whole, fraction = divmod(abs(digits), 10**places)
+        return f"{'-' if digits < 0 else ''}{whole}.{fraction:0{places}}".rstrip("0").rstrip(".")
+
+    return [[[spelled(word, below[0]) for word in side] for side in (above, below)] for above, below in words]
+
+
+def check_decimals(options, source, plain, words, fixed, row):
+    """Checks the run with --decimals against the plain one, and returns which form it took."""
+    run = run_program([*options, "--decimals"], source)
+    assert (run.returncode, run.stderr) == (plain.returncode, plain.stderr)
+    if words is None:
+        assert run.stdout == plain.stdout
+        return "no last line"
+
+    def line(places):
+        return f"controller = {written_cascade(zip(in_decimals(words, places), fixed))}\n"
+
+    def exact_row(controller):
+        pasted = run_program([*options, "--widths", "2"], controller + source.splitlines()[1])
+        return pasted.stdout.splitlines()[3].split(maxsplit=2)[2]
+
+    *earlier, last = run.stdout.splitlines(keepends=True)
+    assert earlier == plain.stdout.splitlines(keepends=True)[:-1]
+    assert exact_row(last) == row
+
+    # No width here has more than 140 fraction bits, so that many places are exact.
+    is_enough = exact_row(line(8)) == row
+    assert last == line(8 if is_enough else 140)
+    return "eight places" if is_enough else "exact decimals"
+
+
+def run_program(options, source):
+    return subprocess.run([os.environ["PROGRAM"], *options], input=source, capture_output=True, text=True)
+
+
 def check_loop(rng, draw, seen):
     sections, factors = draw(rng)
     controller, plant = [exactly(ratio) for ratio, _ in sections], [exactly(ratio) for ratio in factors]
@@ -120,7 +166,7 @@ def check_loop(rng, draw, seen):
     options = ["--widths", ",".join(map(str, widths)), "--decay", required]
     source = f"controller = {written_cascade(sections)}\nplant = {' * '.join(map(written, factors))}\n"
     print(options, source, sep="\n", file=open("last-case", "w"))
-    run = subprocess.run([os.environ["PROGRAM"], *options], input=source, capture_output=True, text=True)
+    run = run_program(options, source)
 
     _, table, ending = run.stdout.split("\n\n")
     heading, exact, *rows = (line.split(maxsplit=2) for line in table.splitlines())
@@ -139,13 +185,13 @@ def check_loop(rng, draw, seen):
         assert text.startswith(verdict)
         seen[verdict] += 1
         if verdict == "passes":
-            passing.append((width, bits, words))
+            passing.append((width, bits, words, text))
 
     assert run.returncode == (0 if passing else 1)
     if passing:
         listed = ending.splitlines()[0].removeprefix("Passing widths: ")
-        assert expand(listed) == [width for width, _, _ in passing]
-        width, bits, words = passing[0]
+        assert expand(listed) == [width for width, *_ in passing]
+        width, bits, words, row = passing[0]
         names = ["the"] if len(words) == 1 else [f"section {i + 1}'s" for i in range(len(words))]
         assert ending.splitlines(keepends=True)[1:] == [
             f"Recommended: {width} bits, with {bits} fraction bit{'' if bits == '1' else 's'}\n",
@@ -158,9 +204,12 @@ def check_loop(rng, draw, seen):
         ]
     else:
         assert ending == "No tested width passes.\n"
+        words = row = None
+
+    seen[check_decimals(options, source, run, words, fixed, row)] += 1
 
 
-for draw in lone_ratios, cascades:
+for draw in lone_ratios, cascades, faint_cascades:
     seen = Counter()
     for seed in range(400):
         try:
@@ -170,3 +219,5 @@ for draw in lone_ratios, cascades:
             raise
     print(draw.__name__, dict(seen))
     assert all(seen[verdict] > 0 for verdict in ("passes", "too slow", "not stable", "overflows"))
+    assert seen["eight places"] > 0 and seen["no last line"] > 0
+    assert seen["exact decimals"] > 0 or draw is not faint_cascades
