@@ -39,6 +39,7 @@ Here 15 bits pass and 16 don't. With no file, it reads standard input.
 - `--widths` lists the word widths to try, counting the sign bit. The default is `2-32`.
 - `--decay` is the radius that every pole must be strictly inside. At 0.997, a disturbance shrinks
   by more than 0.3% per sample in the long run. The default is 1, which asks only for stability.
+- `--decimals` gives the last line in decimals, as described below.
 
 | Verdict | Meaning |
 |-|-|
@@ -90,6 +91,28 @@ The fraction column has each section's fraction bits in order, with `-` for one 
 Sections are never merged or reordered, and no gain moves between them. Each must be causal by
 itself. The plant is multiplied out exactly, and only its whole product must be causal. Nothing
 cancels anywhere. In examples/motion.loop, three sections need 16 bits where one ratio needs 29.
+
+## Decimals
+With `--decimals`, each integer on the last line is divided by its own section's a0, so every
+denominator starts with 1. Nothing else in the report changes, and nor does the exit code.
+
+    $ ./loopbits --decimals examples/servo.loop --widths 14,15,16 --decay 0.997
+    Required decay rate: below 0.997 per sample
+
+    width  fraction  verdict     decay rate
+    exact         -  passes      < 0.996625
+       14        10  not stable
+       15        11  passes      < 0.995059
+       16        12  too slow    < 0.998285
+
+    Passing widths: 15
+    Recommended: 15 bits, with 11 fraction bits
+    controller = [2.41064453 -4.74316406 2.33300781] / [1 -1.81884766 0.81884766]
+
+Each number is rounded to eight places, with a tie going to the even digit, and trailing zeros are
+dropped. **Where eight places would change the loop's verdict or bound, the whole line is exact
+instead,** with as many places as that takes. For example, they would turn a gain of 2^-29 into 0.
+So this line too can be pasted back, and has the verdict and bound that its width had.
 
 ## Speed
 The default 31 widths, on four cores, for stable loops whose coefficients have 16 digits:

@@ -19,6 +19,9 @@ import ./widths { Widths }
 //   plant = [1 -0.5] / [1] * [0.1] / [1 -1.8 0.81]
 // Each is one ratio, or several joined by *. Each of the controller's is a section,
 // which is rounded by itself. @ 24 fixes a section's width, and the rest take --widths.
+// With --widths 3 --decimals, that loop's report ends with:
+//   controller = [2.5 -2.4000001] / [1 -1] @ 24 * [0.25 0.25] / [1 -0.5]
+// Decimals have up to eight places, or are exact if eight would change the verdict or bound.
 data Options {
   file: cli.FileOrDash?,
   widths: Widths = widths.usual,      // the widths to try, in bits, as in 8,12-16

@@ -278,6 +278,12 @@ test "a width is refused in the plant, or on every section" with scenarios {
   })
 }
 
+// The two lines of a loop, and then the last line of its report.
+fn help_examples() -> List<Text> {
+  help = run_command("--help").stdout
+  help.lines().filter(line => line.contains(" = [")).map(line => "{line}")
+}
+
 test "the README's cascade runs as shown, and so does the help's" with scenarios {
   expected = """
     Required decay rate: below 0.97 per sample
@@ -295,8 +301,7 @@ test "the README's cascade runs as shown, and so does the help's" with scenarios
 
     """
   with_tool(() => {
-    help = run_command("--help").stdout
-    from_help = help.lines().filter(line => line.contains(" = [")).join("\n")
+    from_help = help_examples()[..2].join("\n")
     expect run_command("--widths 2-4,8 --decay 0.97", input: each(cascade, from_help))
       == CommandResult { stdout: expected }
   })
@@ -325,7 +330,7 @@ test "--decimals divides the last line's integers by a0" with scenarios {
   })
 }
 
-test "decimals are rounded to eight places" with scenarios {
+test "decimals are rounded to eight places, as in the README" with scenarios {
   expected = """
     Required decay rate: below 0.997 per sample
 
@@ -461,5 +466,14 @@ test "decimals that would have another bound when pasted back are exact" with sc
     again = run_command("-w 2", input: "{controller} {plant}")
     expect output.contains("   32  28/30/30  passes      < 0.997755\n")
     expect again.stdout.contains("exact         -  passes      < 0.997755\n")
+  })
+}
+
+test "the help's example of --decimals runs as shown" with scenarios {
+  with_tool(() => {
+    [controller, plant, last_line] = help_examples() else panic("the help has three such lines")
+    expect run_command("--help").stdout.contains("With --widths 3 --decimals,")
+    expect run_command("--widths 3 --decimals", input: "{controller}\n{plant}").stdout
+      .ends_with("\n{last_line}\n")
   })
 }
