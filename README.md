@@ -152,7 +152,13 @@ Proved, for every run that finishes, and given the claims of Stet's own librarie
 - **The report shows what was found.** Each row has its own width's fraction bits, verdict and
   bound, digit for digit. The widths that are listed as passing are the ones that passed, each zero
   numerator of the recommended width gets its warning, and the last line has the very integers that
-  were tested, section by section, with their fixed widths.
+  were tested, section by section, with their fixed widths. `--decimals` changes only that line, and
+  not the exit code.
+- **The decimals are those integers divided by their own a0.** Each list keeps its length, and each
+  section its place and its fixed width. Each number is the nearest with eight places, or the even
+  one in a tie, and has no trailing zero after its point. But if the loop of those numbers has
+  another verdict or bound, and only then, they're all exact. That comparison is made on every run
+  that prints decimals.
 
 The first of these is stated as a margin that keeps the polynomial away from zero, at every complex
 point with rational parts on or outside the circle. The last step, that a continuous function then
@@ -164,7 +170,7 @@ Only tested:
   program is compared with polynomials built from known roots, and with Routh's criterion on exact
   fractions (test/reference.py).
 - That reordering the sections or the plant's factors changes no verdict or bound, and that the last
-  line, pasted back, gives the recommended width's.
+  line, pasted back, gives the recommended width's, in integers or in decimals.
 - That every run finishes without a panic, and that the divisions keep the integers short.
 - Reading the file and the options, with each `*` and `@`, up to a number's significant digits and
   its power of ten. From there on, its value is proved to be exact.

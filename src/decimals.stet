@@ -1,8 +1,9 @@
 // The rounded controller in decimals, with each integer divided by its own section's a0.
-import big { Integer }
+import big { Integer, power }
 import ./decay { Required, Verdict }
 import ./design { Design, Section }
-import ./fixed_point { Width }
+import ./divisibility
+import ./fixed_point { Width, is_nearest }
 import ./number { Number, power_of_ten }
 import ./sweep { RoundedSection, Trial }
 import ./transfer { Transfer }
@@ -15,6 +16,25 @@ const usual_places = 8
 // they're only used if that loop has the trial's verdict and bound. Otherwise every number is
 // exact.
 pub fn of_trial(trial: Trial, plant: Transfer, required: Required) -> List<DecimalSection>? {
+  claim (result is none) == (trial.outcome is :overflows(_))
+  claim if trial.outcome is :tested(sections, verdict) and result is some(shown) {
+    rounded = sections.map(section => divide_section(section, 8))
+    shown.size == sections.size
+      and if judge_pasted(rounded, plant, required) == verdict {
+        shown == rounded and every i, section in sections { is_divided(shown[i], section, 8) }
+      } else {
+        every i, section in sections {
+          is_divided(shown[i], section, section.rounded.fraction_bits)
+        }
+      }
+  }
+
+  // It's never another loop's controller: it has the trial's verdict and bound, or its very values.
+  claim if trial.outcome is :tested(sections, verdict) and result is some(shown) {
+    judge_pasted(shown, plant, required) == verdict
+      or every i, section in sections { not has_shift(section) or is_exact(shown[i], section) }
+  }
+
   :tested(sections, verdict) = trial.outcome else return none
   short = sections.map(section => divide_section(section, usual_places))
   if judge_pasted(short, plant, required) == verdict { return short }
@@ -40,6 +60,11 @@ fn pasted(section: DecimalSection) -> Section {
 }
 
 fn divide_section(section: RoundedSection, places: Size) -> DecimalSection {
+  claim is_divided(result, section, places)
+  claim if has_shift(section) and places == section.rounded.fraction_bits {
+    is_exact(result, section)
+  }
+
   words = section.rounded.controller
   lead = words.denominator[0]
   DecimalSection {
@@ -51,7 +76,72 @@ fn divide_section(section: RoundedSection, places: Size) -> DecimalSection {
 
 fn divide(word: Integer, lead: Integer, places: Size) -> Number {
   require not lead.is_zero()
+  claim is_quotient(result, word.value(), lead.value(), places)
+  claim if lead.value() == power(2, places) {
+    is_exact_quotient(result, word.value(), lead.value())
+  }
 
   digits = word.mul(power_of_ten(places)).div_rounded(lead, :half_even) else panic("lead isn't 0")
-  Number { digits, places }.without_trailing_zeros()
+  shortest = Number { digits, places }.without_trailing_zeros()
+  proof if lead.value() == power(2, places) { halving_is_exact(shortest, word.value(), places) }
+  shortest
+}
+
+// Whether the section has the same shape, with each integer divided by a0 to this many places.
+spec fn is_divided(shown: DecimalSection, section: RoundedSection, places: Int) -> Bool {
+  words = section.rounded.controller
+  lead = words.denominator[0].value()
+  shown.fixed_width == section.fixed_width
+    and are_quotients(shown.numerator, words.numerator, lead, places)
+    and are_quotients(shown.denominator, words.denominator, lead, places)
+}
+
+spec fn are_quotients(shown: [Number], words: [Integer], lead: Int, places: Int) -> Bool {
+  shown.size == words.size
+    and every i, word in words { is_quotient(shown[i], word.value(), lead, places) }
+}
+
+// Whether it's the nearest to word / lead that this many places can show, with no trailing zero.
+spec fn is_quotient(shown: Number, word: Int, lead: Int, places: Int) -> Bool {
+  digits = shown.digits.value()
+  shown.places <= places
+    and is_nearest(digits * power(10, places - shown.places), word * power(10, places), lead)
+    and (shown.places == 0 or digits % 10 != 0)
+}
+
+// `fixed_point.round` claims this of every section that it returns.
+spec fn has_shift(section: RoundedSection) -> Bool {
+  section.rounded.controller.denominator[0].value() == power(2, section.rounded.fraction_bits)
+}
+
+spec fn is_exact(shown: DecimalSection, section: RoundedSection) -> Bool {
+  words = section.rounded.controller
+  lead = words.denominator[0].value()
+  are_exact(shown.numerator, words.numerator, lead)
+    and are_exact(shown.denominator, words.denominator, lead)
+}
+
+spec fn are_exact(shown: [Number], words: [Integer], lead: Int) -> Bool {
+  shown.size == words.size
+    and every i, word in words { is_exact_quotient(shown[i], word.value(), lead) }
+}
+
+spec fn is_exact_quotient(shown: Number, word: Int, lead: Int) -> Bool {
+  shown.digits.value() * lead == word * power(10, shown.places)
+}
+
+// Each halving takes one more place.
+proof fn halving_is_exact(shown: Number, word: Int, bits: Size) {
+  require is_quotient(shown, word, power(2, bits), bits)
+  claim is_exact_quotient(shown, word, power(2, bits))
+
+  dropped = power(10, bits - shown.places)
+  divisibility.bases_multiply(2, 5, bits)
+  fixed_point.only_one_is_nearest(
+    shown.digits.value() * dropped,
+    word * power(5, bits),
+    word * power(10, bits),
+    power(2, bits),
+  )
+  big.exponents_add(10, bits - shown.places, shown.places)
 }

@@ -88,7 +88,7 @@ spec fn all_nearest(words: [Integer], terms: [Integer], lead: Integer, fraction_
 }
 
 // Whether `whole` is less than 1/2 from above / below, or else is even and exactly 1/2 from it.
-spec fn is_nearest(whole: Int, above: Int, below: Int) -> Bool {
+pub spec fn is_nearest(whole: Int, above: Int, below: Int) -> Bool {
   error = whole * below - above
   (twice_error, unit) = (2 * max(error, -error), max(below, -below))
   twice_error < unit or (twice_error == unit and whole % 2 == 0)

@@ -50,12 +50,21 @@ pub fn Number.scaled(self, places: Size) -> Integer {
 
 // Returns the same number with the fewest places.
 pub fn Number.without_trailing_zeros(self) -> Number {
+  claim result.places <= @places
+    and result.digits.value() * big.power(10, @places - result.places) == @digits.value()
+  claim result.places == 0 or result.digits.value() % 10 != 0
+
   // There may be tens of thousands of zeros, so they're dropped in runs.
   var shortest = self, run = @places
   while run > 0 {
+    invariant run <= shortest.places <= @places
+    invariant shortest.digits.value() * big.power(10, @places - shortest.places) == @digits.value()
+    invariant run > 0 or shortest.places == 0 or shortest.digits.value() % 10 != 0
+
     division =
       shortest.digits.div_rem_truncated(power_of_ten(run)) else panic("a power of ten isn't 0")
     if division.remainder.is_zero() {
+      proof big.exponents_add(10, run, @places - shortest.places)
       shortest = Number { digits: division.quotient, places: shortest.places - run }
       run = min(run, shortest.places)
     } else {
