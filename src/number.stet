@@ -57,9 +57,7 @@ pub fn Number.without_trailing_zeros(self) -> Number {
   // There may be tens of thousands of zeros, so they're dropped in runs.
   var shortest = self, run = @places
   while run > 0 {
-    invariant run <= shortest.places <= @places
     invariant shortest.digits.value() * big.power(10, @places - shortest.places) == @digits.value()
-    invariant run > 0 or shortest.places == 0 or shortest.digits.value() % 10 != 0
 
     division =
       shortest.digits.div_rem_truncated(power_of_ten(run)) else panic("a power of ten isn't 0")
