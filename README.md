@@ -125,60 +125,60 @@ Each sample of dead time adds one to the order. A PI loop with 100 such samples 
 with 200 takes 48 s. For loops like these, try a few widths at a time.
 
 ## What's proved, and what's tested
-Proved, for every run that finishes, and given the claims of Stet's own libraries:
+The proofs start from the loop and the options as they were read, and cover every run that finishes.
+They rely on the claims of Stet's own libraries.
+
+Proved:
 - **No loop is called stable or fast enough unless it is.** If it passes, every pole is strictly
   inside the required radius. If it has a bound, every pole is strictly inside both that and the
   unit circle. So a loop on the edge never passes, even if a zero cancels the pole.
-- **Each verdict is the textbook Schur-Cohn test's.** Each tuned step gives the textbook's row times
-  a positive factor, and none of its divisions leaves a remainder.
-- **The polynomial that's tested is your loop's.** It's Dc Dp + Nc Np, the product of the
-  denominators plus that of the numerators, from that width's own integers and the unrounded plant,
-  whichever other widths are tried. The `exact` row's is from the unrounded sections. Turning a
-  section's decimals into integers keeps its value, and fails only if its denominator is zero or it
-  isn't causal. A plant's factor keeps its value too, and fails only for a zero denominator.
-- **Multiplying out is exact, and cancels nothing.** At every point, the product of the sections'
-  numerators or denominators, or of the plant's, is the product of their values. A plant is then
-  refused only if that whole ratio isn't causal.
+- **Each verdict is the one that the textbook Schur-Cohn test gives.** The faster arithmetic loses
+  nothing: none of its divisions leaves a remainder.
+- **The loop that's tested is yours.** Each width is judged by its own integers and the unrounded
+  plant, whichever other widths are tried. The `exact` row uses the unrounded sections. The poles
+  are the roots of Dc Dp + Nc Np: the product of the denominators plus that of the numerators.
+- **Your decimals keep their exact values, and multiplying out cancels nothing.** Those steps refuse
+  a section or a plant only if it has a zero denominator or isn't causal.
 - **Each section is rounded as it would be alone,** at its fixed width or else the one being tried.
   A width overflows exactly when one of its sections does.
 - **Rounding is the best that fits.** Each stored integer fits the word and is the nearest to the
-  design, or the even one in a tie. More fraction bits, up to all but the sign, would overflow, and
-  a section overflows only if every binary point would.
+  design, or the even one in a tie. A section gets the most fraction bits that fit, up to all but
+  the sign bit, and overflows only if no binary point fits.
 - **A bound is below 1, and at most the required rate if the width passes.** The textbook test fails
-  at one unit less in its last place. It has over six places only if the test fails at the highest
-  bound that one place fewer could show.
-- **The recommendation is the narrowest width that passed.** There's none, and the exit code is 1,
-  only if none passed.
+  at one unit less in its last place. It has over six places only if, by that test, one place fewer
+  wouldn't do.
+- **The recommendation is the narrowest width that passed.** If none passed, there's no
+  recommendation and the exit code is 1. Otherwise it's 0.
 - **The report shows what was found.** Each row has its own width's fraction bits, verdict and
-  bound, digit for digit. The widths that are listed as passing are the ones that passed, each zero
-  numerator of the recommended width gets its warning, and the last line has the very integers that
-  were tested, section by section, with their fixed widths. `--decimals` changes only that line, and
-  not the exit code.
-- **The decimals are those integers divided by their own a0.** Each list keeps its length, and each
-  section its place and its fixed width. Each number is the nearest with eight places, or the even
-  one in a tie, and has no trailing zero after its point. But if the loop of those numbers has
-  another verdict or bound, and only then, they're all exact. That comparison is made on every run
-  that prints decimals.
+  bound, digit for digit. Each zero numerator of the recommended width gets its warning. The last
+  line has the very integers that were tested, section by section, with their fixed widths.
+- **`--decimals` changes only the last line, and not the exit code.** The line keeps its shape, with
+  each integer divided by its own section's a0 and no trailing zeros after a point. Either every
+  number is exact, or every number is the nearest with eight places, with a tie going to the even
+  digit. Choosing between those two is only tested.
 
-The first of these is stated as a margin that keeps the polynomial away from zero, at every complex
-point with rational parts on or outside the circle. The last step, that a continuous function then
-has no irrational root there either, is left to the reader.
+The first proof leaves one step to the reader. It shows that Dc Dp + Nc Np stays a margin away from
+zero at every complex point with rational parts on or outside the circle. A polynomial is
+continuous, so it has no irrational root there either.
 
 Only tested:
-- That a loop which the textbook test refuses does have a pole on or outside the circle. So it's
-  only tested that no good width is turned down, and that no smaller bound would be true. The
-  program is compared with polynomials built from known roots, and with Routh's criterion on exact
-  fractions (test/reference.py).
-- That reordering the sections or the plant's factors changes no verdict or bound, and that the last
-  line, pasted back, gives the recommended width's, in integers or in decimals.
-- That every run finishes without a panic, and that the divisions keep the integers short.
-- Reading the file and the options, with each `*` and `@`, up to a number's significant digits and
-  its power of ten. From there on, its value is proved to be exact.
-- Shortening a list of widths to ranges such as `17-18`, the order of the widths, and exit codes 2
-  and 3.
+- That no good width is turned down, and that no smaller bound would be true. Both need the textbook
+  test to refuse a loop only if it has a pole on or outside the circle. The program is compared with
+  loops built from known poles, and with Routh's criterion on exact fractions (test/reference.py).
+- That `--decimals` keeps to eight places unless they'd change the verdict or bound. Every run that
+  prints decimals decides by testing the eight-place loop, but building that loop isn't proved.
+- That the last line, pasted back, gives the recommended width's verdict and bound, in integers or
+  in decimals.
+- That reordering the sections or the plant's factors changes no verdict or bound.
+- Reading the file and the options: finding each number's sign, digits and exponent, putting it in
+  the right list, and following each `*` and `@`.
+- The `Passing widths` line. The right widths are proved to be picked for it, but writing them out,
+  as in `15,17-18`, is only tested. So is the order of the rows.
+- Exit codes 2 and 3, that every run finishes without a panic, and that the divisions keep the
+  integers short.
 
 Checked at run time: each exact division computes 64 spare bits, and stops the program unless
-they're zero. That's proved never to happen, and is kept as a second defense.
+they're zero. They're proved to be zero, so this is only a second defense.
 
 The claims are at the top of the functions that they're about. These files hold only proofs:
 
