@@ -125,6 +125,39 @@ test "a gain with a decimal comma isn't taken for another gain" with scenarios {
   })
 }
 
+// Read as z + 200.5, this plant would pass.
+test "a gain with a thousands separator isn't taken for two coefficients" with scenarios {
+  source = "controller = [2] / [1]\nplant = [1,200.5] / [1000 -900]\n"
+  with_tool(() => {
+    expect run_command("--widths 8", input: source.replace(",", "")).exit_code == 1
+    expect run_command("--widths 8", input: source)
+      == refused("line 2, column 10: `1,200.5` is ambiguous: write `1200.5` or `1, 200.5`")
+  })
+}
+
+test "commas that can't be inside one number separate a list" with scenarios {
+  source = """
+    controller = [0.25] / [1]
+    plant = [1, 200.5] / [1000,-900] * [0,100,200] / [1000, 0] * [1,200.5,3] / [1000,-180,81]
+
+    """
+  expected = """
+    Required decay rate: below 1 per sample
+
+    width  fraction  verdict     decay rate
+    exact         -  passes      < 0.895868
+        8         7  passes      < 0.895868
+
+    Passing widths: 8
+    Recommended: 8 bits, with 7 fraction bits
+    controller = [32] / [128]
+
+    """
+  with_tool(() => {
+    expect run_command("--widths 8", input: source) == CommandResult { stdout: expected }
+  })
+}
+
 test "a comment that ends with a bare CR doesn't hide the next coefficient" with scenarios {
   source = "controller = [0.1] / [1]\nplant = [1] / [1 # a0\r -1.9 # a1\n 0.2]\n"
   with_tool(() => {
