@@ -101,6 +101,45 @@ test "numbers that are spaced apart are read as they were meant, or refused" (te
   expect parse(text).plant == Transfer.from_decimals(meant, delay)
 }
 
+type Thousands = Int where 1000 <= it
+
+test "a number with thousands separators is refused, and shown as it was meant" (
+  whole: Thousands,
+  fraction: u16?,
+  exponent: i8?,
+) {
+  sign = each("", "+", "-")
+  (before, after) = each(("", ""), ("1 ", " 2"), ("1, ", ", 2"), ("1 ,", " ,2"), ("", ",# note\n2"))
+  var ending = ""
+  if fraction is some(digits) { ending.add(".{digits}") }
+  if exponent is some(power) { ending.add("e{power}") }
+
+  written = "{sign}{whole.with_commas()}{ending}"
+  message = refusal("plant = [1] / [{before}{written}{after}] controller = [1] / [1]")
+  expect message.starts_with("1:{16 + before.size}: `{written}` is ambiguous")
+  expect message.contains("`{sign}{whole}{ending}`")
+  expect message.contains("`{written.replace(",", ", ")}`")
+}
+
+// Whether its whole part is what printing some integer with thousands separators gives.
+fn is_printed_with_commas(run: Str) -> Bool {
+  whole = run.trim_prefix("-").trim_prefix("+").lower_ascii().cut('e').0.cut('.').0
+  some(value) = whole.replace(",", "").to_int() else return false
+  value.with_commas() == whole and whole.count(",") == run.count(",")
+}
+
+test "three numbers that commas join are a list, unless they could be one number" {
+  first = each("0", "1", "-12", "+123", "012", "1234", "1.5", "1e2")
+  second = each("20", "200", "000", "2000", "-20", "2.5", "200.5", "2e1")
+  third = each("30", "300", "3000", "+30", ".30", "300.", "300.5", "30.5", "300E-2", "3e2")
+  run = "{first},{second},{third}"
+  if is_printed_with_commas(run) {
+    expect refusal("plant = [1] / [{run}]").starts_with("1:16: `{run}` is ambiguous")
+  } else {
+    expect plant_of("[1] / [{run}]") == plant_of("[1] / [{first} {second} {third}]")
+  }
+}
+
 table Ending | text: Str {
   lf         | "\n"
   cr_lf      | "\r\n"
