@@ -12,7 +12,8 @@
    inside the required radius. A loop on the edge of stability never passes, however many digits it
    takes to see that.
 2. A pole is never hidden by a zero that cancels it, even one in another section or factor.
-3. My decimals are read exactly as I wrote them, or refused. Only the controller is rounded.
+3. My decimals are read exactly as I wrote them, or refused. What bare commas join is refused if
+   all of it could be one number with thousands separators. Only the controller is rounded.
 4. The integers that I'm given are the nearest to my design, and the very ones that were tested. All
    fit their section's width, except each denominator's first, which is a shift.
 5. Each width is judged by itself, whichever others I ask for.
@@ -56,6 +57,9 @@
 - Also refused are a `*` without a ratio on each side, an `@` without a width in plain digits, an
   `@` in the plant, and a controller whose sections are all fixed. The message points at the `*` or
   the `@`, or else at the first ratio of the controller or the plant that's wrong as a whole.
-- Two numbers that a comma joins are refused if they could be one with a decimal comma, as in
-  `[0,5]` or `[1, -0,9]`. So is a list that mixes commas and bare spaces. Any other comma needs no
-  space, so `[1,-0,9]` is three numbers and `[1,200.5]` is two.
+- A number with thousands separators has an optional sign, one to three digits that don't start with
+  0, groups of a comma and exactly three digits, and then any fraction and exponent.
+- A refusal of ambiguous commas points at the start of what they join, and shows each way to write
+  it. For `1,200` there are three: `1200`, `1.200` and `1, 200`.
+- A list that mixes commas and bare spaces is refused.
+- In `--widths`, every comma separates widths, so `64,128` is two.

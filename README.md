@@ -13,8 +13,12 @@ Build it with `stet build -o loopbits`. Describe the loop in a file, such as exa
 
 Each list has the coefficients of z, **highest power first**, so `[0.1] / [1 -0.9]` is
 0.1 / (z - 0.9). If yours are in powers of 1/z, pad the shorter list with zeros at its end. Separate
-numbers such as `-0.25` or `1.5e-3` by spaces or by commas. `0,5` is refused, as it could be one
-number or two. `#` starts a comment. The feedback is negative, with a gain of 1.
+numbers such as `-0.25` or `1.5e-3` by spaces or by commas. `#` starts a comment. The feedback is
+negative, with a gain of 1.
+
+Numbers that commas join with no space are refused if all together they could be one number, with a
+decimal comma as in `0,5`, or with thousands separators as in `1,200.5` or `1,000,000`. **Any other
+comma separates numbers,** so `[1, 200.5]` is two, `[1,200.5,3]` is three and `[0,5,0,25]` is four.
 
     $ ./loopbits examples/servo.loop --widths 12-18,24 --decay 0.997
     Required decay rate: below 0.997 per sample

@@ -20,12 +20,13 @@ const word_characters =
   ascii_set_where(c => c is 'a'..='z' | 'A'..='Z' | '0'..='9' | '.' | '+' | '-')
 
 const words_and_commas = ascii_set_where(c => word_characters.has(c) or c == ',')
+const digits_and_commas = ascii_set("0123456789,")
 
 pub fn parse(text: Str) -> Design {
   // The scanner only ends a comment, or counts a line, at an LF.
   source = text.trim_prefix("\u{feff}").replace("\r\n", "\n").replace("\r", "\n")
   var scanner = scan.new(source, scan.Comments { line: "#" })
-  refuse_decimal_commas(scanner)
+  refuse_ambiguous_commas(scanner)
 
   var controller: List<Section>? = none, plant: Transfer? = none
   while scanner.skip_to_token() is not none {
@@ -51,8 +52,9 @@ pub fn parse(text: Str) -> Design {
   }
 }
 
-// `0,5` could be one number or two. `1,0,5`, `1,-5` and `1,0.5` are let through, as none is one.
-fn refuse_decimal_commas(take scanner: Scanner) {
+// `0,5` and `1,200.5` could each be one number or two. `1,0,5`, `1,-5` and `1,0.5` are let through,
+// as none is one.
+fn refuse_ambiguous_commas(take scanner: Scanner) {
   while scanner.skip_to_token() is some(byte) {
     if not word_characters.has(byte) {
       _ = scanner.next()
@@ -61,12 +63,28 @@ fn refuse_decimal_commas(take scanner: Scanner) {
 
     start = scanner.offset()
     run = scanner.eat_while(words_and_commas).trim_suffix(",")
-    as_one = run.replace(",", ".")
-    if run.has(',') and decimal.split(as_one) is not none {
-      as_two = run.replace(",", ", ")
-      fail scanner.error_at(start, "`{run}` is ambiguous: write `{as_one}` or `{as_two}`")
+    if not run.has(',') { continue }
+
+    var as_one = List<Text>()
+    if has_groups_of_thousands(run) { as_one.push(run.replace(",", "")) }
+    as_one.push(run.replace(",", "."))
+    as_one.retain(spelling => decimal.split(spelling) is not none)
+    if not as_one.is_empty() {
+      choices = "`{as_one.join("`, `")}` or `{run.replace(",", ", ")}`"
+      fail scanner.error_at(start, "`{run}` is ambiguous: write {choices}")
     }
   }
+}
+
+// Whether all its commas are where thousands separators would be, as in `-12,345,678.9`.
+fn has_groups_of_thousands(run: Str) -> Bool {
+  unsigned = run.trim_prefix("-").trim_prefix("+")
+  end = unsigned.skip(0, digits_and_commas)
+  groups = unsigned[..end].split(',').list()
+  1 <= groups[0].size <= 3
+    and not groups[0].starts_with("0")
+    and groups[1..].all(group => group.size == 3)
+    and not unsigned[end..].has(',')
 }
 
 fn parse_controller(edit scanner: Scanner) -> List<Section> {
@@ -138,7 +156,7 @@ fn parse_polynomial(edit scanner: Scanner) -> List<Number> {
   while not scanner.eat_token("]") {
     if scanner.is_at_end() { fail scanner.error("expected `]`") }
 
-    // Mixed separators are likely to be a slip, or to mark thousands, as in [1 1,200.5].
+    // Mixed separators are likely to be a slip.
     has_comma = scanner.eat_token(",")
     if terms.size == 1 { uses_commas = has_comma }
     if has_comma != uses_commas {

@@ -29,13 +29,16 @@ test refusal {
   "plant = [1]/[1 -0,9]"             => "1:16: `-0,9` is ambiguous: write `-0.9` or `-0, 9`"
   "plant = [1]/[1, -0,9]"            => "1:17: `-0,9` is ambiguous: write `-0.9` or `-0, 9`"
   "plant = [1]/[1,0]"                => "1:14: `1,0` is ambiguous: write `1.0` or `1, 0`"
-  "plant = [1]/[1 1,200.5]"          => "1:18: put commas between all of a list's numbers, or between none"
+  "plant = [1]/[1 1,200.5]"          => "1:16: `1,200.5` is ambiguous: write `1200.5` or `1, 200.5`"
+  "plant = [1]/[1,200]"              => "1:14: `1,200` is ambiguous: write `1200`, `1.200` or `1, 200`"
+  "plant = [1]/[1,000,000]"          => "1:14: `1,000,000` is ambiguous: write `1000000` or `1, 000, 000`"
+  "plant = [1]/[1 1,20.5]"           => "1:18: put commas between all of a list's numbers, or between none"
   "plant = [1]/[0 0]"                => "1:9: the denominator is zero"
   "plant = [1 0]/[1]"                => "1:9: the numerator's degree is above the denominator's, so it isn't causal"
 }
 
 test "a comma that can't be a decimal one needs no space" {
-  list = each("1,0,0", "1,-1", "1,0.5", "1.5,2", "1e3,5", "1,-1.8,0.81,0,0")
+  list = each("1,0,0", "1,-1", "1,0.5", "1.5,2", "1e3,5", "1,-1.8,0.81,0,0", "0,5,0,25")
   expect parse("# 0,5\ncontroller = [1] / [{list}] plant = [1] / [1]")
     == parse("controller = [1] / [{list.replace(",", " ")}] plant = [1] / [1]")
 }
@@ -54,6 +57,14 @@ fn listed(terms: [i16], separator: Str) -> Text {
   "[{terms.map(term => "{term}").join(separator)}]"
 }
 
+// With a decimal comma, or with thousands separators.
+fn could_be_one_number(terms: [i16]) -> Bool {
+  (terms.size == 2 and terms[1] >= 0)
+    or (terms.size > 1
+      and 1 <= Int(terms[0]).abs() <= 999
+      and terms[1..].all(term => 100 <= term <= 999))
+}
+
 test "each coefficient keeps its place" (first: Terms, second: Terms) {
   (separator, is_plant_first) = (each(" ", ",", " ,\n", " # [9]\n"), each(false, true))
   (controller_below, plant_below) = ([i16(7)] + first, [i16(-3)] + second)
@@ -63,7 +74,7 @@ test "each coefficient keeps its place" (first: Terms, second: Terms) {
   ]
   text = (if is_plant_first { lines.reversed() } else { copy lines[..] }).join("\n")
   lists = [first[..], second[..], controller_below[..], plant_below[..]]
-  if separator == "," and lists.any(terms => terms.size == 2 and terms[1] >= 0) {
+  if separator == "," and lists.any(terms => could_be_one_number(terms)) {
     expect refusal(text).contains("is ambiguous")
     return
   }
