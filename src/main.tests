@@ -502,6 +502,50 @@ test "decimals that would have another bound when pasted back are exact" with sc
   })
 }
 
+// The slowest pole is 0.9 with the first section or without it.
+test "decimals don't show a faint gain as zero" with scenarios {
+  source = """
+    controller = [1e-9] / [1] @ 40 * [1] / [1]
+    plant = [4e8] / [1 -0.5] * [1 -0.9] / [1 -0.9]
+
+    """
+  expected = """
+    Required decay rate: below 1 per sample
+
+    width  fraction  verdict     decay rate
+    exact         -  passes      < 0.900001
+        8      39/6  passes      < 0.900001
+
+    Passing widths: 8
+    Recommended: 8 bits, with 39/6 fraction bits
+    controller = [0.00000000100044417195022106170654296875] / [1] @ 40 * [1] / [1]
+
+    """
+  with_tool(() => {
+    expect run_command("--widths 8 --decimals", input: source) == CommandResult { stdout: expected }
+  })
+}
+
+test "decimals don't show a faint term of a denominator as zero" with scenarios {
+  source = "controller = [0.3 0] / [1 -4e-9]\nplant = [0.5] / [1 -0.9876543]\n"
+  expected = """
+    Required decay rate: below 1 per sample
+
+    width  fraction  verdict     decay rate
+    exact         -  passes      < 0.837655
+       29        28  passes      < 0.837655
+
+    Passing widths: 29
+    Recommended: 29 bits, with 28 fraction bits
+    controller = [0.3000000007450580596923828125 0] / [1 -0.0000000037252902984619140625]
+
+    """
+  with_tool(() => {
+    expect run_command("--widths 29 --decimals", input: source)
+      == CommandResult { stdout: expected }
+  })
+}
+
 test "the help's example of --decimals runs as shown" with scenarios {
   with_tool(() => {
     [controller, plant, last_line] = help_examples() else panic("the help has three such lines")
