@@ -35,6 +35,11 @@ pub fn of_trial(trial: Trial, plant: Transfer, required: Required) -> List<Decim
       or every i, section in sections { not has_shift(section) or is_exact(shown[i], section) }
   }
 
+  // A coefficient is 0 only if its integer is.
+  claim if trial.outcome is :tested(sections, _) and result is some(shown) {
+    every i, section in sections { not has_shift(section) or has_same_zeros(shown[i], section) }
+  }
+
   :tested(sections, verdict) = trial.outcome else return none
   short = sections.map(section => divide_section(section, usual_places))
   if judge_pasted(short, plant, required) == verdict { return short }
@@ -128,6 +133,17 @@ spec fn are_exact(shown: [Number], words: [Integer], lead: Int) -> Bool {
 
 spec fn is_exact_quotient(shown: Number, word: Int, lead: Int) -> Bool {
   shown.digits.value() * lead == word * power(10, shown.places)
+}
+
+spec fn has_same_zeros(shown: DecimalSection, section: RoundedSection) -> Bool {
+  words = section.rounded.controller
+  are_zero_together(shown.numerator, words.numerator)
+    and are_zero_together(shown.denominator, words.denominator)
+}
+
+spec fn are_zero_together(shown: [Number], words: [Integer]) -> Bool {
+  shown.size == words.size
+    and every i, word in words { (shown[i].digits.value() == 0) == (word.value() == 0) }
 }
 
 // Each halving takes one more place.

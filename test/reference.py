@@ -6,6 +6,7 @@ step with Schur-Cohn.
 """
 import os
 import random
+import re
 import subprocess
 from collections import Counter
 from fractions import Fraction
@@ -128,6 +129,11 @@ def in_decimals(words, places):
     return [[[spelled(word, below[0]) for word in side] for side in (above, below)] for above, below in words]
 
 
+def zeros(line):
+    """Returns whether each coefficient on a last line is 0."""
+    return [Fraction(term) == 0 for terms in re.findall(r"\[(.*?)\]", line) for term in terms.split()]
+
+
 def check_decimals(options, source, plain, words, fixed, row):
     """Checks the run with --decimals against the plain one, and returns which form it took."""
     run = run_program([*options, "--decimals"], source)
@@ -146,6 +152,7 @@ def check_decimals(options, source, plain, words, fixed, row):
     *earlier, last = run.stdout.splitlines(keepends=True)
     assert earlier == plain.stdout.splitlines(keepends=True)[:-1]
     assert exact_row(last) == row
+    assert zeros(last) == zeros(plain.stdout.splitlines()[-1])
 
     # No width here has more than 140 fraction bits, so that many places are exact.
     is_enough = exact_row(line(8)) == row
