@@ -1,12 +1,5 @@
 # Notes
 
-## Open questions
-- Should `--decimals` stop at eight places even where that breaks rule 9? The ticket says that eight
-  are plenty, but they can describe another loop than the one that was tested. With
-  `controller = [1.23e-9] / [1]` and `plant = [1e8] / [1 -1.1]`, 30 bits pass, yet eight places give
-  `[0] / [1]`, which isn't stable. examples/motion.loop at `--widths 32` gets another bound. The
-  ticket doesn't lift rule 9, so for now such a line has exact decimals, with more than eight places.
-
 ## Rules that must always hold
 1. A width passes exactly when the loop of its rounded sections and my plant has every pole strictly
    inside the required radius. A loop on the edge of stability never passes, however many digits it
@@ -26,6 +19,8 @@
    verdict and bound. That holds with `--decimals` too.
 10. `--decimals` changes only the last line. The table, the recommendation, the warnings and the exit
     code are the same with it as without.
+11. A coefficient on the last line shows as `0` only if its integer is 0, with `--decimals` or
+    without.
 
 ## Other rules
 - A section is divided by its denominator's leading coefficient, which is then a shift and isn't
@@ -43,8 +38,8 @@
 - The fraction column is right-aligned, and widens to its longest entry. With several sections, the
   recommendation repeats its row's entry.
 - `--decimals` rounds to eight places, and a tie goes to the even digit. If that line would break
-  rule 9 at the required rate, every number of every section is exact instead. There are no trailing
-  zeros, exponents or plus signs, and no `-0`.
+  rule 11, or rule 9 at the required rate, every number of every section is exact instead. There are
+  no trailing zeros, exponents or plus signs, and no `-0`.
 - A width, fixed or tried, is from 2 to 65,535 bits, and an exponent from -9999 to 9999. Digits,
   orders, dead time and the counts of sections, factors and widths have no limit, so
   `--widths 2-65535` takes minutes and more than a gigabyte.

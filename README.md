@@ -114,9 +114,10 @@ denominator starts with 1. Nothing else in the report changes, and nor does the 
     controller = [2.41064453 -4.74316406 2.33300781] / [1 -1.81884766 0.81884766]
 
 Each number is rounded to eight places, with a tie going to the even digit, and trailing zeros are
-dropped. **Where eight places would change the loop's verdict or bound, the whole line is exact
-instead,** with as many places as that takes. For example, they would turn a gain of 2^-29 into 0.
-So this line too can be pasted back, and has the verdict and bound that its width had.
+dropped. **Where eight places would change the loop's verdict or bound, or show a nonzero integer as
+`0`, the whole line is exact instead,** with as many places as that takes. So a coefficient, in a
+numerator or a denominator, is `0` only if its integer is. This line too can be pasted back, and has
+the verdict and bound that its width had.
 
 ## Speed
 The default 31 widths, on four cores, for stable loops whose coefficients have 16 digits:
@@ -159,7 +160,8 @@ Proved:
 - **`--decimals` changes only the last line, and not the exit code.** The line keeps its shape, with
   each integer divided by its own section's a0 and no trailing zeros after a point. Either every
   number is exact, or every number is the nearest with eight places, with a tie going to the even
-  digit. Choosing between those two is only tested.
+  digit. Choosing between those two is only tested where it turns on the verdict or bound.
+- **A coefficient on the last line is 0 just if its integer is 0,** with `--decimals` or without.
 
 The first proof leaves one step to the reader. It shows that Dc Dp + Nc Np stays a margin away from
 zero at every complex point with rational parts on or outside the circle. A polynomial is
@@ -169,8 +171,9 @@ Only tested:
 - That no good width is turned down, and that no smaller bound would be true. Both need the textbook
   test to refuse a loop only if it has a pole on or outside the circle. The program is compared with
   loops built from known poles, and with Routh's criterion on exact fractions (test/reference.py).
-- That `--decimals` keeps to eight places unless they'd change the verdict or bound. Every run that
-  prints decimals decides by testing the eight-place loop, but building that loop isn't proved.
+- That where no coefficient would be lost, `--decimals` keeps to eight places unless they'd change
+  the verdict or bound. It decides by testing the eight-place loop, but building that loop isn't
+  proved.
 - That the last line, pasted back, gives the recommended width's verdict and bound, in integers or
   in decimals.
 - That reordering the sections or the plant's factors changes no verdict or bound.

@@ -5,7 +5,7 @@ import ./design { Design, Section }
 import ./divisibility
 import ./fixed_point { Width, is_nearest }
 import ./number { Number, power_of_ten }
-import ./sweep { RoundedSection, Trial }
+import ./sweep { RoundedSection, Trial, has_shift }
 import ./transfer { Transfer }
 
 pub data DecimalSection { numerator: List<Number>, denominator: List<Number>, fixed_width: Width? }
@@ -13,14 +13,15 @@ pub data DecimalSection { numerator: List<Number>, denominator: List<Number>, fi
 const usual_places = 8
 
 // Eight places can describe another loop than the one that was tested, even an unstable one. So
-// they're only used if that loop has the trial's verdict and bound. Otherwise every number is
-// exact.
+// they're only used if that loop has the trial's verdict and bound, and has lost no coefficient.
+// Otherwise every number is exact.
 pub fn of_trial(trial: Trial, plant: Transfer, required: Required) -> List<DecimalSection>? {
   claim (result is none) == (trial.outcome is :overflows(_))
   claim if trial.outcome is :tested(sections, verdict) and result is some(shown) {
     rounded = sections.map(section => divide_section(section, 8))
+    keeps_terms = every i, section in sections { has_same_zeros(rounded[i], section) }
     shown.size == sections.size
-      and if judge_pasted(rounded, plant, required) == verdict {
+      and if keeps_terms and judge_pasted(rounded, plant, required) == verdict {
         shown == rounded and every i, section in sections { is_divided(shown[i], section, 8) }
       } else {
         every i, section in sections {
@@ -42,10 +43,31 @@ pub fn of_trial(trial: Trial, plant: Transfer, required: Required) -> List<Decim
 
   :tested(sections, verdict) = trial.outcome else return none
   short = sections.map(section => divide_section(section, usual_places))
-  if judge_pasted(short, plant, required) == verdict { return short }
+  if keeps_every_term(short, sections) and judge_pasted(short, plant, required) == verdict {
+    return short
+  }
 
   // a0 is 2^fraction_bits, which divides 10^fraction_bits.
   sections.map(section => divide_section(section, section.rounded.fraction_bits))
+}
+
+fn keeps_every_term(shown: [DecimalSection], sections: [RoundedSection]) -> Bool {
+  require shown.size == sections.size
+  claim result == every i, section in sections { has_same_zeros(shown[i], section) }
+
+  for i, section in sections {
+    words = section.rounded.controller
+    if not zeros_match(shown[i].numerator, words.numerator) { return false }
+    if not zeros_match(shown[i].denominator, words.denominator) { return false }
+  }
+
+  true
+}
+
+fn zeros_match(shown: [Number], words: [Integer]) -> Bool {
+  claim result == are_zero_together(shown, words)
+
+  shown.map(term => term.digits.is_zero()) == words.map(word => word.is_zero())
 }
 
 // Returns what the `exact` row would show for this controller.
@@ -67,7 +89,7 @@ fn pasted(section: DecimalSection) -> Section {
 fn divide_section(section: RoundedSection, places: Size) -> DecimalSection {
   claim is_divided(result, section, places)
   claim if has_shift(section) and places == section.rounded.fraction_bits {
-    is_exact(result, section)
+    is_exact(result, section) and has_same_zeros(result, section)
   }
 
   words = section.rounded.controller
@@ -84,6 +106,7 @@ fn divide(word: Integer, lead: Integer, places: Size) -> Number {
   claim is_quotient(result, word.value(), lead.value(), places)
   claim if lead.value() == power(2, places) {
     is_exact_quotient(result, word.value(), lead.value())
+      and (result.digits.value() == 0) == (word.value() == 0)
   }
 
   digits = word.mul(power_of_ten(places)).div_rounded(lead, :half_even) else panic("lead isn't 0")
@@ -114,11 +137,6 @@ spec fn is_quotient(shown: Number, word: Int, lead: Int, places: Int) -> Bool {
     and (shown.places == 0 or digits % 10 != 0)
 }
 
-// `fixed_point.round` claims this of every section that it returns.
-spec fn has_shift(section: RoundedSection) -> Bool {
-  section.rounded.controller.denominator[0].value() == power(2, section.rounded.fraction_bits)
-}
-
 spec fn is_exact(shown: DecimalSection, section: RoundedSection) -> Bool {
   words = section.rounded.controller
   lead = words.denominator[0].value()
@@ -135,7 +153,7 @@ spec fn is_exact_quotient(shown: Number, word: Int, lead: Int) -> Bool {
   shown.digits.value() * lead == word * power(10, shown.places)
 }
 
-spec fn has_same_zeros(shown: DecimalSection, section: RoundedSection) -> Bool {
+pub spec fn has_same_zeros(shown: DecimalSection, section: RoundedSection) -> Bool {
   words = section.rounded.controller
   are_zero_together(shown.numerator, words.numerator)
     and are_zero_together(shown.denominator, words.denominator)

@@ -72,3 +72,17 @@ test "if one section has to be exact, they all are" {
   source = "controller = [1.23e-9] / [1] * [0.3] / [1] @ 12 plant = [4e8] / [1 -1.1]"
   expect numerators(source, 30) == "[[0.00000000186264514923095703125], [0.2998046875]]"
 }
+
+// 2^-27 is 0.0000000074..., and 2^-28 is half of that.
+test "eight places are kept until one would be 0, in whichever section" {
+  plant = "plant = [1] / [1 -0.3333333]"
+  expect numerators("controller = [1] / [4] * [-7e-9] / [1] @ 28 {plant}", 8)
+    == "[[0.25], [-0.00000001]]"
+  expect numerators("controller = [1] / [4] * [-4e-9] / [1] @ 29 {plant}", 8)
+    == "[[0.25], [-0.0000000037252902984619140625]]"
+}
+
+test "an integer that's 0 doesn't make the line exact" {
+  expect numerators("controller = [0.3 1e-9] / [1 0] plant = [1] / [1 -0.9876543]", 12)
+    == "[[0.29980469, 0]]"
+}

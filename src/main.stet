@@ -21,7 +21,8 @@ import ./widths { Widths }
 // which is rounded by itself. @ 24 fixes a section's width, and the rest take --widths.
 // With --widths 3 --decimals, that loop's report ends with:
 //   controller = [2.5 -2.4000001] / [1 -1] @ 24 * [0.25 0.25] / [1 -0.5]
-// Decimals have up to eight places, or are exact if eight would change the verdict or bound.
+// Decimals have up to eight places, or are exact if eight would change the verdict or bound,
+// or show a nonzero integer as 0.
 data Options {
   file: cli.FileOrDash?,
   widths: Widths = widths.usual,      // the widths to try, in bits, as in 8,12-16
@@ -74,6 +75,11 @@ fn answer(given: Design, tried: [Width], required: Required, wants_decimals: Boo
 
   claim if succeeds {
     result == if any trial in all_trials { trial.passes() } { 0 } else { 1 }
+  }
+
+  // No coefficient that was tested is missing from the decimals.
+  claim if narrowest?.outcome is some(:tested(sections, _)) and divided is some(shown) {
+    every i, section in sections { decimals.has_same_zeros(shown[i], section) }
   }
 
   unrounded = sweep.judge_unrounded(given, required)

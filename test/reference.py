@@ -155,7 +155,7 @@ def check_decimals(options, source, plain, words, fixed, row):
     assert zeros(last) == zeros(plain.stdout.splitlines()[-1])
 
     # No width here has more than 140 fraction bits, so that many places are exact.
-    is_enough = exact_row(line(8)) == row
+    is_enough = exact_row(line(8)) == row and zeros(line(8)) == zeros(line(140))
     assert last == line(8 if is_enough else 140)
     return "eight places" if is_enough else "exact decimals"
 
