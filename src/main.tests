@@ -311,6 +311,39 @@ test "a width is refused in the plant, or on every section" with scenarios {
   })
 }
 
+test "a forgotten `*` is blamed, and not the widths or the degrees" with scenarios {
+  in_controller = """
+    controller = [2.5 -2.4] / [1 -1] @ 24
+      [0.3 0.3] / [1 -0.4]
+    plant = [1 -0.5] / [1] * [0.1] / [1 -1.8 0.81]
+
+    """
+  in_plant = "controller = [0.5] / [1]\nplant = [1 -0.5] / [1] [0.1] / [1 -1.8 0.81]\n"
+  with_tool(() => {
+    expect run_command("--widths 8", input: in_controller)
+      == refused("line 2, column 3: a `*` is missing before this `[`")
+    expect run_command("--widths 8", input: in_plant)
+      == refused("line 2, column 24: a `*` is missing before this `[`")
+  })
+}
+
+test "a second width is blamed, and not the other sections" with scenarios {
+  source = "controller = [1]/[1] @ 8 @ 9 * [1]/[1]\nplant = [0.1] / [1 -0.5]\n"
+  with_tool(() => {
+    expect run_command("--widths 8", input: source)
+      == refused("line 1, column 26: the section already has a width")
+  })
+}
+
+test "a rate that's refused for its exponent is told the limit" with scenarios {
+  source = "controller = [0.5] / [1]\nplant = [0.1] / [1 -0.5]\n"
+  with_tool(() => {
+    expect run_command("--widths 8 --decay 1e-10000", input: source) == refused(
+      "--decay must be a number above 0 and at most 1, with any exponent from -9999 to 9999 (see --help)"
+    )
+  })
+}
+
 // The two lines of a loop, and then the last line of its report.
 fn help_examples() -> List<Text> {
   help = run_command("--help").stdout
