@@ -20,6 +20,14 @@ test "a required rate is above 0 and at most 1" {
   expect Required.read(each("0", "-0.5", "1.0000000000000000000001", "fast")) is none
 }
 
+test "a rate is refused only for a reason that the message gives" {
+  exponent = each(-100_000, -10_000, -9999, -1, 0, 1, 9999, 10_000)
+  digits = each("0.5", "0." + "0".repeat(10_000) + "5")
+  is_in_range = exponent <= if digits == "0.5" { 0 } else { 10_000 }
+  is_past_limit = exponent.abs() > 9999 and Required.misfit.contains("exponent from -9999 to 9999")
+  expect (Required.read("{digits}e{exponent}") is none) == (not is_in_range or is_past_limit)
+}
+
 test verdict {
   [3, -1], "1"       => "passes 0.333334"
   [1, -1], "1"       => "not stable"

@@ -251,3 +251,50 @@ test "a damaged cascade is read or refused" (position: u16, new_byte: u8?) {
   if new_byte is some(byte) { input[index] = byte } else { input.truncate(index) }
   expect not refusal(input.utf8_lossy()).is_empty()
 }
+
+table Slip    | text: Str | message: Str {
+  no_times    | ""        | "a `*` is missing before this `[`"
+  plus        | "+ "      | "expected `controller` or `plant`"
+  letter      | "x "      | "expected `controller` or `plant`"
+  slash       | "/ "      | "expected `controller` or `plant`"
+  comma       | ", "      | "expected `controller` or `plant`"
+  bracket     | "] * "    | "expected `controller` or `plant`"
+  other_times | "× "      | "expected `controller` or `plant`"
+}
+
+// Each is sound. But cut short, the first would have only fixed widths, and the second not be
+// causal.
+const sound_products: List<List<Text>> = [
+  ["controller = [1]/[1] @ 8", "[1]/[1 2] @ 9", "[1]/[1]", "[1]/[1]"],
+  ["plant = [1 2]/[1]", "[1 3]/[1]", "[1]/[1 4]", "[1]/[1 5]"],
+]
+
+test "a slip in place of any `*` is what's blamed" {
+  (ratios, cut, slip) = (sound_products[each(0..2)], each(1..4), each(Slip.all))
+  other = if ratios[0].starts_with("plant") { "controller = [1]/[1]" } else { "plant = [1]/[1]" }
+  (above, below) = each((other, ""), ("", other))
+  (start, rest) = (ratios[..cut].join(" * "), ratios[cut..].join(" * "))
+  expect refusal("{above}\n{start}\n  * {rest}\n{below}") == "accepted"
+  expect refusal("{above}\n{start}\n  {slip.text}{rest}\n{below}") == "3:3: {slip.message}"
+}
+
+test "a slip comes ahead of a complaint about the ratio before it" {
+  (name, ratio) = (each("controller", "plant"), each("[1 0]/[1]", "[1]/[0]"))
+  slip = each(Slip.all)
+  expect refusal("{name} = {ratio}\n{slip.text}[1]/[1 0]") == "2:1: {slip.message}"
+}
+
+test "a product that's split under a second name is blamed for that" {
+  (ratios, cut) = (sound_products[each(0..2)], each(1..4))
+  name = ratios[0].cut(' ').0
+  between = each("", if name == "plant" { "controller = [1]/[1]" } else { "plant = [1]/[1]" })
+  expect refusal("{ratios[..cut].join(" * ")} {between}\n{name} = {ratios[cut..].join(" * ")}")
+    == "2:1: the {name} is given twice"
+}
+
+test "a list is blamed for its commas only if its numbers are separated in two ways" {
+  (first, second) = (each(" ", ", "), each(" ", ", "))
+  after = each("3]", "]", "; 3]", "/ [3]", "* [3]/[1]", "\ncontroller = [1]/[1]")
+  expect refusal("plant = [1]/[1{first}2{second}{after}").contains("put commas")
+    == (first != second and after == "3]")
+}
