@@ -21,6 +21,8 @@
     code are the same with it as without.
 11. A coefficient on the last line shows as `0` only if its integer is 0, with `--decimals` or
     without.
+12. What a refusal says about my input is true. A complaint about the controller or the plant as a
+    whole never comes ahead of a slip in how it's written.
 
 ## Other rules
 - A section is divided by its denominator's leading coefficient, which is then a shift and isn't
@@ -49,9 +51,12 @@
 - Leading zeros in a list are ignored. A zero denominator is refused anywhere. So is a section, or a
   whole plant, whose numerator has the higher degree. A plant that has a zero factor is zero, and so
   is causal whatever its other factors are.
-- Also refused are a `*` without a ratio on each side, an `@` without a width in plain digits, an
-  `@` in the plant, and a controller whose sections are all fixed. The message points at the `*` or
-  the `@`, or else at the first ratio of the controller or the plant that's wrong as a whole.
+- Also refused are a `*` without a ratio on each side, an `@` without a width in plain digits, a
+  section's second `@`, and an `@` in the plant. The message points at that `*` or `@`.
+- If a `[` follows a ratio or its width, the message points at it and says that a `*` is missing.
+  That, or anything else that's stray there, is reported ahead of a fault in the ratio itself.
+- A controller whose sections are all fixed, or a plant that isn't causal, is refused at its first
+  ratio, and only once the rest of the file has been read without a fault.
 - A number with thousands separators has an optional sign, one to three digits that don't start with
   0, groups of a comma and exactly three digits, and then any fraction and exponent.
 - A refusal of ambiguous commas points at the start of what they join, and shows each way to write

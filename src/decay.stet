@@ -17,7 +17,7 @@ fn is_fraction(radius: Number) -> Bool {
 pub const stability = Required { radius: Number { digits: Integer.from_int(1), places: 0 } }
 
 pub Required is Shown, FromText {
-  misfit = "must be a number above 0 and at most 1"
+  misfit = "must be a number above 0 and at most 1, with any exponent from -9999 to 9999"
 
   fn text(self) -> Text { "{@radius}" }
 

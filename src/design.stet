@@ -15,6 +15,9 @@ pub data Design { controller: List<Section>, plant: Transfer }
 // A section with no fixed width is rounded at each width that's tried.
 pub data Section { exact: Transfer, fixed_width: Width? }
 
+// The controller or the plant, as it's written.
+type Product = sections(List<Section>) | factors(List<Ratio>)
+
 // A number runs on to the next delimiter, so that `1-0.9` is refused and not read as two.
 const word_characters =
   ascii_set_where(c => c is 'a'..='z' | 'A'..='Z' | '0'..='9' | '.' | '+' | '-')
@@ -28,21 +31,23 @@ pub fn parse(text: Str) -> Design {
   var scanner = scan.new(source, scan.Comments { line: "#" })
   refuse_ambiguous_commas(scanner)
 
+  // A slip can cut a product short, so none is judged as a whole until they've all been read.
   var controller: List<Section>? = none, plant: Transfer? = none
-  while scanner.skip_to_token() is not none {
-    start = scanner.offset()
-    name = scanner.eat_word(word_characters)
-    if name != "controller" and name != "plant" {
-      fail scanner.error_at(start, "expected `controller` or `plant`")
-    }
+  for (start, product) in take parse_products(edit scanner) {
+    match take product {
+      :sections(sections) => {
+        if sections.all(section => section.fixed_width is not none) {
+          fail scanner.error_at(
+            start,
+            "every section's width is fixed, which leaves no width to try",
+          )
+        }
 
-    is_repeated = if name == "controller" { controller is not none } else { plant is not none }
-    if is_repeated { fail scanner.error_at(start, "the {name} is given twice") }
-    scanner.expect_token("=")
-    if name == "controller" {
-      controller = parse_controller(edit scanner)
-    } else {
-      plant = parse_plant(edit scanner)
+        controller = sections
+      }
+      :factors(factors) => plant = Transfer.from_factors(factors) catch problem {
+        fail scanner.error_at(start, problem.message)
+      }
     }
   }
 
@@ -87,26 +92,60 @@ fn has_groups_of_thousands(run: Str) -> Bool {
     and not unsigned[end..].has(',')
 }
 
-fn parse_controller(edit scanner: Scanner) -> List<Section> {
-  start = token_start(edit scanner)
-  var sections: List<Section> = [parse_section(edit scanner)]
-  while eat_times(edit scanner) { sections.push(parse_section(edit scanner)) }
+// Returns each product with the offset of its first ratio, in the file's order.
+fn parse_products(edit scanner: Scanner) -> List<(Size, Product)> {
+  var products = List<(Size, Product)>(), names = Set<Text>()
+  while scanner.skip_to_token() is not none {
+    name_start = scanner.offset()
+    name = parse_name(edit scanner)
+    if names.has(name) {
+      fail scanner.error_at(name_start, "the {name} is given twice")
+    }
 
-  if sections.all(section => section.fixed_width is not none) {
-    fail scanner.error_at(start, "every section's width is fixed, which leaves no width to try")
+    names.add(name)
+    scanner.expect_token("=")
+
+    start = token_start(edit scanner)
+    product = if name == "controller" {
+      parse_controller(edit scanner)
+    } else {
+      parse_plant(edit scanner)
+    }
+
+    products.push((start, product))
   }
 
-  sections
+  products
+}
+
+fn parse_name(edit scanner: Scanner) -> Text {
+  start = token_start(edit scanner)
+  name = scanner.eat_word(word_characters)
+  if name != "controller" and name != "plant" {
+    fail scanner.error_at(start, "expected `controller` or `plant`")
+  }
+
+  name
+}
+
+fn parse_controller(edit scanner: Scanner) -> Product {
+  var sections: List<Section> = [parse_section(edit scanner)]
+  while eat_times(edit scanner) { sections.push(parse_section(edit scanner)) }
+  :sections(sections)
 }
 
 fn parse_section(edit scanner: Scanner) -> Section {
   start = token_start(edit scanner)
   (numerator, denominator) = parse_ratio(edit scanner)
+  fixed_width = parse_fixed_width(edit scanner)
+  if scanner.skip_to_token() == '@' { fail scanner.error("the section already has a width") }
+  refuse_slip_after_ratio(scanner)
+
   exact = Transfer.from_decimals(numerator, denominator) catch problem {
     fail scanner.error_at(start, problem.message)
   }
 
-  Section { exact, fixed_width: parse_fixed_width(edit scanner) }
+  Section { exact, fixed_width }
 }
 
 fn parse_fixed_width(edit scanner: Scanner) -> Width? {
@@ -116,23 +155,33 @@ fn parse_fixed_width(edit scanner: Scanner) -> Width? {
     else fail scanner.error_at(start, "expected a width after `@`, a whole number from 2 to 65535")
 }
 
-fn parse_plant(edit scanner: Scanner) -> Transfer {
-  start = token_start(edit scanner)
+fn parse_plant(edit scanner: Scanner) -> Product {
   var factors: List<Ratio> = [parse_factor(edit scanner)]
   while eat_times(edit scanner) { factors.push(parse_factor(edit scanner)) }
-
-  if scanner.skip_to_token() == '@' {
-    fail scanner.error("the plant isn't rounded, so it can't have a width")
-  }
-
-  Transfer.from_factors(factors) catch problem { fail scanner.error_at(start, problem.message) }
+  :factors(factors)
 }
 
 fn parse_factor(edit scanner: Scanner) -> Ratio {
   start = token_start(edit scanner)
   (numerator, denominator) = parse_ratio(edit scanner)
+  if scanner.skip_to_token() == '@' {
+    fail scanner.error("the plant isn't rounded, so it can't have a width")
+  }
+
+  refuse_slip_after_ratio(scanner)
+
   Ratio.from_decimals(numerator, denominator) catch problem {
     fail scanner.error_at(start, problem.message)
+  }
+}
+
+// Only a `*`, a name or the end of the file may follow. Anything else could be meant as more of the
+// ratio, so this comes before the ratio is judged.
+fn refuse_slip_after_ratio(take scanner: Scanner) {
+  match scanner.skip_to_token() {
+    none | some('*') => {}
+    some('[') => fail scanner.error("a `*` is missing before this `[`")
+    else => _ = parse_name(edit scanner)
   }
 }
 
@@ -156,14 +205,18 @@ fn parse_polynomial(edit scanner: Scanner) -> List<Number> {
   while not scanner.eat_token("]") {
     if scanner.is_at_end() { fail scanner.error("expected `]`") }
 
-    // Mixed separators are likely to be a slip.
     has_comma = scanner.eat_token(",")
     if terms.size == 1 { uses_commas = has_comma }
-    if has_comma != uses_commas {
-      fail scanner.error("put commas between all of a list's numbers, or between none")
-    }
-
+    after_separator = scanner.offset()
     terms.push(parse_number(edit scanner))
+
+    // Mixed separators are likely to be a slip. They're only mixed if a number did follow.
+    if has_comma != uses_commas {
+      fail scanner.error_at(
+        after_separator,
+        "put commas between all of a list's numbers, or between none",
+      )
+    }
   }
 
   terms

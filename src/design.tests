@@ -240,7 +240,7 @@ test "a missing or bad width is refused" {
 
 test refusal {
   "controller = [1]/[1] @ 8"               => "1:14: every section's width is fixed, which leaves no width to try"
-  "controller = [1]/[1] * [1]/[1] @ 8 @ 8" => "1:36: expected `controller` or `plant`"
+  "controller = [1]/[1] * [1]/[1] @ 8 @ 8" => "1:36: the section already has a width"
   "controller = [1] @ 8 / [1]"             => "1:18: expected `/`"
   "plant = [1 0]/[1] @ 8 * [1]/[1 0]"      => "1:19: the plant isn't rounded, so it can't have a width"
 }

@@ -103,8 +103,9 @@ test "a bad option ends with 2" with scenarios {
   with_tool(() => {
     expect run_command("servo.loop -w 1")
       == refused("--widths must list widths from 2 to 65535, as in 8,12-16 (see --help)")
-    expect run_command("servo.loop -d 1.5")
-      == refused("--decay must be a number above 0 and at most 1 (see --help)")
+    expect run_command("servo.loop -d 1.5") == refused(
+      "--decay must be a number above 0 and at most 1, with any exponent from -9999 to 9999 (see --help)"
+    )
   })
 }
 
