@@ -46,6 +46,10 @@ fn read_design(file: cli.FileOrDash?) -> Design {
 }
 
 fn main() -> u8 {
+  // All output goes by the one call that says if it was lost, and then the exit code is 3.
+  claim Console.print never called and Console.line never called
+  claim (result == 3) == io.write_stdout failed
+
   options = cli.read<Options>("loopbits") catch e { return cli.report(e) }
   given = read_design(options.file) catch e {
     return io.report(2, "loopbits: {system.unquoted_line(e.message)}")

@@ -168,7 +168,7 @@ test "a comment that ends with a bare CR doesn't hide the next coefficient" with
 
 test "lost output ends with 3" with scenarios {
   with_tool(() => {
-    process = start_command("servo.loop")
+    process = start_command(each("servo.loop", "servo.loop -w 2", "--help", "servo.loop -h"))
     process.close_output()
     expect process.wait_for_exit(1m) == 3
   })
