@@ -61,7 +61,8 @@ The `exact` row is the controller before rounding. The last line has the integer
 where a0 is 2 to the number of fraction bits: a shift, which needn't fit the word. The verdict is
 about the coefficients only. Rounding or saturating the signals can still cause limit cycles.
 
-The exit code is 0 if a width passes, 1 if none does, 2 for bad input, and 3 if output was lost.
+The exit code is 0 if a width passes, 1 if none does, 2 for bad input, and 3 if output was lost,
+be it the report or the help.
 
 ## Cascades
 The controller and the plant may each be several ratios joined by `*`, on as many lines as you like.
@@ -162,6 +163,7 @@ Proved:
   number is exact, or every number is the nearest with eight places, with a tie going to the even
   digit. Choosing between those two is only tested where it turns on the verdict or bound.
 - **A coefficient on the last line is 0 just if its integer is 0,** with `--decimals` or without.
+- **The exit code is 3 just if writing the report or the help failed.**
 
 The first proof leaves one step to the reader. It shows that Dc Dp + Nc Np stays a margin away from
 zero at every complex point with rational parts on or outside the circle. A polynomial is
@@ -181,8 +183,8 @@ Only tested:
   the right list, and following each `*` and `@`.
 - The `Passing widths` line. The right widths are proved to be picked for it, but writing them out,
   as in `15,17-18`, is only tested. So is the order of the rows.
-- Exit codes 2 and 3, that every run finishes without a panic, and that the divisions keep the
-  integers short.
+- Exit code 2, and that each refusal blames the right thing.
+- That every run finishes without a panic, and that the divisions keep the integers short.
 
 Checked at run time: each exact division computes 64 spare bits, and stops the program unless
 they're zero. They're proved to be zero, so this is only a second defense.

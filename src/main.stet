@@ -50,15 +50,23 @@ fn main() -> u8 {
   claim Console.print never called and Console.line never called
   claim (result == 3) == io.write_stdout failed
 
-  options = cli.read<Options>("loopbits") catch e { return cli.report(e) }
+  options = cli.read<Options>("loopbits", prints_help: false) catch e {
+    return if e.reason is :help { print_help(e.help) } else { cli.report(e) }
+  }
+
   given = read_design(options.file) catch e {
     return io.report(2, "loopbits: {system.unquoted_line(e.message)}")
   }
 
-  answer(given, options.widths.list, options.decay, options.decimals) catch e {
-    io.report(3, "loopbits: the output is incomplete: {e}")
-  }
+  answer(given, options.widths.list, options.decay, options.decimals) catch e { report_lost(e) }
 }
+
+fn print_help(lines: [LogLine]) -> u8 {
+  io.write_stdout(lines.map(line => "{line}\n").join("")) catch e { return report_lost(e) }
+  0
+}
+
+fn report_lost(e: io.Error) -> u8 { io.report(3, "loopbits: the output is incomplete: {e}") }
 
 // Prints the report, and returns the exit code.
 fn answer(given: Design, tried: [Width], required: Required, wants_decimals: Bool) -> u8 {
