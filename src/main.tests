@@ -580,6 +580,26 @@ test "decimals don't show a faint term of a denominator as zero" with scenarios 
   })
 }
 
+test "a thousand fraction bits are written with no comma" with scenarios {
+  source = "controller = [0.3 6e-9 0] / [1 0 0]\nplant = [0.5] / [1 -0.9876543]\n"
+  expected = """
+    Required decay rate: below 1 per sample
+
+    width  fraction  verdict     decay rate
+    exact         -  passes      < 0.837655
+     1002      1001  passes      < 0.837655
+
+    Passing widths: 1002
+    Recommended: 1002 bits, with 1001 fraction bits
+    controller = [0.3 0.00000001 0] / [1 0 0]
+
+    """
+  with_tool(() => {
+    expect run_command("--widths 1002 --decimals", input: source)
+      == CommandResult { stdout: expected }
+  })
+}
+
 test "the help's example of --decimals runs as shown" with scenarios {
   with_tool(() => {
     [controller, plant, last_line] = help_examples() else panic("the help has three such lines")
