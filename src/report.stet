@@ -211,19 +211,16 @@ spec fn bits_text(section: Size?) -> [u8] {
   if section is some(bits) { signed_decimal(bits) } else { "-" }
 }
 
+// It repeats its row's entry in the fraction column.
 spec fn recommendation_text(width: Int, sections: [RoundedSection]) -> [u8] {
-  fraction = if sections.size == 1 {
-    bits = sections[0].rounded.fraction_bits
-    noun: [u8] = if bits == 1 { " fraction bit" } else { " fraction bits" }
-    decimal_with_commas(bits) + noun
-  } else {
-    slashed(sections.map(section => some(section.rounded.fraction_bits))) + " fraction bits"
-  }
-
+  entry = slashed(sections.map(section => some(section.rounded.fraction_bits)))
+  noun: [u8] = if sections is [only] and only.rounded.fraction_bits == 1 { "bit" } else { "bits" }
   "Recommended: "
     + signed_decimal(width)
     + " bits, with "
-    + fraction
+    + entry
+    + " fraction "
+    + noun
     + "\n"
     + warnings_text(sections, sections.size)
 }
