@@ -37,8 +37,8 @@
 - A width at which a numerator rounds to zero is judged like any other. If it's recommended, the
   report warns that the controller does nothing, and the exit code is 0. With several sections, each
   such section gets its own warning, in order, counting from 1.
-- The fraction column is right-aligned, and widens to its longest entry. With several sections, the
-  recommendation repeats its row's entry.
+- The fraction column is right-aligned, and widens to its longest entry. The recommendation repeats
+  its row's entry.
 - `--decimals` rounds to eight places, and a tie goes to the even digit. If that line would break
   rule 11, or rule 9 at the required rate, every number of every section is exact instead. There are
   no trailing zeros, exponents or plus signs, and no `-0`.

@@ -72,11 +72,9 @@ fn recommendation(
 ) -> Text {
   claim result == recommendation_text(width, sections) + last_line(sections, in_decimals)
 
-  fraction = if sections is [only] {
-    only.rounded.fraction_bits.with_noun("fraction bit", "fraction bits")
-  } else {
-    "{fractions(sections.map(section => some(section.rounded.fraction_bits)))} fraction bits"
-  }
+  entry = fractions(sections.map(section => some(section.rounded.fraction_bits)))
+  noun = if entry == "1" { "bit" } else { "bits" }
+  fraction = "{entry} fraction {noun}"
 
   // The last line can be pasted into a loop's file.
   controller = match in_decimals {
