@@ -67,3 +67,8 @@ assert report.endswith("\ncontroller = [0.3] / [1]\n"), report[:500]
 report = run("controller = [0.3] / [1] plant = [1] / [1 -1.3]", "-w", "65534", "--decimals")
 gain = report.splitlines()[-1].removeprefix("controller = [").removesuffix("] / [1]")
 assert Fraction(Decimal(gain)) * 2**65533 == round(Fraction(3, 10) * 2**65533), report[:500]
+
+# The smallest exponent, which eight places would show as 0.
+report = run("controller = [1e-9999] / [1] plant = [1] / [1 -0.3333333]", "-w", "65535", "--decimals")
+gain = report.splitlines()[-1].removeprefix("controller = [").removesuffix("] / [1]")
+assert Fraction(Decimal(gain)) * 2**65534 == round(Fraction(2**65534, 10**9999)), report[:500]
