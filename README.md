@@ -16,10 +16,6 @@ Each list has the coefficients of z, **highest power first**, so `[0.1] / [1 -0.
 numbers such as `-0.25` or `1.5e-3` by spaces or by commas. `#` starts a comment. The feedback is
 negative, with a gain of 1.
 
-Numbers that commas join with no space are refused if all together they could be one number, with a
-decimal comma as in `0,5`, or with thousands separators as in `1,200.5` or `1,000,000`. **Any other
-comma separates numbers,** so `[1, 200.5]` is two, `[1,200.5,3]` is three and `[0,5,0,25]` is four.
-
     $ ./loopbits examples/servo.loop --widths 12-18,24 --decay 0.997
     Required decay rate: below 0.997 per sample
 
@@ -119,6 +115,19 @@ dropped. **Where eight places would change the loop's verdict or bound, or show 
 `0`, the whole line is exact instead,** with as many places as that takes. So a coefficient, in a
 numerator or a denominator, is `0` only if its integer is. This line too can be pasted back, and has
 the verdict and bound that its width had.
+
+## Commas
+In a list, put commas between all of the numbers or between none. A list that mixes the two is
+refused.
+
+Numbers that commas join with no space are refused if all together they could be one number, with a
+decimal comma as in `0,5`, or with thousands separators as in `1,200.5` or `1,000,000`. A number
+with thousands separators has an optional sign, one to three digits that don't start with 0, groups
+of a comma and exactly three digits, and then any fraction and exponent. The message shows each way
+to write what you might have meant, so for `1,200` it offers `1200`, `1.200` and `1, 200`.
+
+**Any other comma separates numbers,** so `[1, 200.5]` is two, `[1,200.5,3]` is three and
+`[0,5,0,25]` is four. So does every comma in `--widths`, where `64,128` is two widths.
 
 ## Speed
 The default 31 widths, on four cores, for stable loops whose coefficients have 16 digits:
