@@ -31,11 +31,28 @@ fn refused(message: Str) -> CommandResult {
   CommandResult { exit_code: 2, stderr: "loopbits: {message}\n" }
 }
 
+// ---- Input and output ----
+
 test "a file, a dash and no operand all give the same answer" {
   expect run("servo.loop").stdout.contains("Passing widths: 15-32\n")
   expect run("-", servo) == run("servo.loop")
   expect run("", servo) == run("servo.loop")
 }
+
+test "a comment that ends with a bare CR doesn't hide the next coefficient" {
+  source = "controller = [0.1] / [1]\nplant = [1] / [1 # a0\r -1.9 # a1\n 0.2]\n"
+  expect run("-w 8", source).stdout.contains("    8         7  not stable\n")
+}
+
+test "lost output ends with 3" {
+  with_tool(() => {
+    process = start_command(each("servo.loop", "servo.loop -w 2", "--help", "servo.loop -h"))
+    process.close_output()
+    expect process.wait_for_exit(1m) == 3
+  })
+}
+
+// ---- The report ----
 
 test "the README's example" {
   expect run("servo.loop --widths 12-18,24 --decay 0.997") == printed(
@@ -57,14 +74,6 @@ test "the README's example" {
       """,
     rate: "0.997",
   )
-}
-
-test "the recommended controller, pasted back, has the bound that its width had" {
-  lines = run("servo.loop -w 17").stdout
-  controller = lines.lines().last() else panic("there's a report")
-  again = run("-w 2", "{controller} plant = [198e-6 196e-6] / [1 -1.9693 0.9695]")
-  expect lines.contains("   17        13  passes      < 0.995047\n")
-  expect again.stdout.contains("exact         -  passes      < 0.995047\n")
 }
 
 test "a loop on the edge never passes, and the exit code is 1" {
@@ -98,81 +107,28 @@ test "a controller that rounds to nothing comes with a warning" {
   expect not run("-w 8", faint).stdout.contains("Warning")
 }
 
-test "a bad option ends with 2" {
-  expect run("servo.loop -w 1")
-    == refused("--widths must list widths from 2 to 65535, as in 8,12-16 (see --help)")
-  expect run("servo.loop -d 1.5") == refused(
-    "--decay must be a number above 0 and at most 1, with any exponent from -9999 to 9999 (see --help)"
-  )
-}
-
-test "bad input ends with 2, and says where" {
-  expect run("x") == refused("\"x\": no such file or folder")
-  expect run("", "\nplant = 1") == refused("line 2, column 9: expected `[`")
-}
-
-// A gain of 0.5 leaves the pole at 1.05. A gain of 5 would move it to 0.6.
-test "a gain with a decimal comma isn't taken for another gain" {
-  plant = "plant = [0.1] / [1 -1.1]"
-  expect run("-w 8", "controller = [0.5] / [1] {plant}").exit_code == 1
-  expect run("-w 8", "controller = [0,5] / [1] {plant}")
-    == refused("line 1, column 15: `0,5` is ambiguous: write `0.5` or `0, 5`")
-}
-
-// Read as z + 200.5, this plant would pass.
-test "a gain with a thousands separator isn't taken for two coefficients" {
-  source = "controller = [2] / [1]\nplant = [1,200.5] / [1000 -900]\n"
-  expect run("--widths 8", source.replace(",", "")).exit_code == 1
-  expect run("--widths 8", source)
-    == refused("line 2, column 10: `1,200.5` is ambiguous: write `1200.5` or `1, 200.5`")
-}
-
-test "commas that can't be inside one number separate a list" {
-  source = """
-    controller = [0.25] / [1]
-    plant = [1, 200.5] / [1000,-900] * [0,100,200] / [1000, 0] * [1,200.5,3] / [1000,-180,81]
-
-    """
-  expect run("--widths 8", source) == printed("""
+test "a thousand fraction bits are written with no comma" {
+  source = "controller = [0.3 6e-9 0] / [1 0 0]\nplant = [0.5] / [1 -0.9876543]\n"
+  expect run("--widths 1002 --decimals", source) == printed("""
     width  fraction  verdict     decay rate
-    exact         -  passes      < 0.895868
-        8         7  passes      < 0.895868
+    exact         -  passes      < 0.837655
+     1002      1001  passes      < 0.837655
 
-    Passing widths: 8
-    Recommended: 8 bits, with 7 fraction bits
-    controller = [32] / [128]
+    Passing widths: 1002
+    Recommended: 1002 bits, with 1001 fraction bits
+    controller = [0.3 0.00000001 0] / [1 0 0]
     """)
 }
 
-test "a comment that ends with a bare CR doesn't hide the next coefficient" {
-  source = "controller = [0.1] / [1]\nplant = [1] / [1 # a0\r -1.9 # a1\n 0.2]\n"
-  expect run("-w 8", source).stdout.contains("    8         7  not stable\n")
+test "the recommended controller, pasted back, has the bound that its width had" {
+  lines = run("servo.loop -w 17").stdout
+  controller = lines.lines().last() else panic("there's a report")
+  again = run("-w 2", "{controller} plant = [198e-6 196e-6] / [1 -1.9693 0.9695]")
+  expect lines.contains("   17        13  passes      < 0.995047\n")
+  expect again.stdout.contains("exact         -  passes      < 0.995047\n")
 }
 
-test "lost output ends with 3" {
-  with_tool(() => {
-    process = start_command(each("servo.loop", "servo.loop -w 2", "--help", "servo.loop -h"))
-    process.close_output()
-    expect process.wait_for_exit(1m) == 3
-  })
-}
-
-test "a plant's factor needn't be causal by itself" {
-  source = "controller = [0.3] / [1]\nplant = [1 -0.5] / [1]*[0.5] / [1 -0.9]*[1] / [1 -0.2]\n"
-  expect run("--widths 3,8 --decay 0.83", source) == printed(
-    """
-      width  fraction  verdict     decay rate
-      exact         -  passes      < 0.822312
-          3         2  too slow    < 0.834136
-          8         7  passes      < 0.823037
-
-      Passing widths: 8
-      Recommended: 8 bits, with 7 fraction bits
-      controller = [38] / [128]
-      """,
-    rate: "0.83",
-  )
-}
+// ---- Cascades ----
 
 test "each section has its own binary point" {
   expect run("--widths 15-18 --decay 0.999", motion) == printed(
@@ -187,6 +143,31 @@ test "each section has its own binary point" {
       Passing widths: 16,18
       Recommended: 16 bits, with 12/14/14 fraction bits
       controller = [15857 -31577 15721] / [4096 -7894 3798] * [15245 -30023 15150] / [16384 -30023 14011] * [217 434 217] / [16384 -27062 11547]
+      """,
+    rate: "0.999",
+  )
+}
+
+test "a fixed section keeps its width, and the others take the one that's tried" {
+  source = """
+    controller = [3.8713472 -7.7093353 3.8380452] / [1 -1.927341 0.927341] @ 24 *  # and then
+      [0.93048986 -1.8324401 0.92469735] / [1 -1.8324401 0.85518721] *  # and then
+      [0.0132509 0.0265018 0.0132509] / [1 -1.651744 0.7047476]
+    plant = [8.8804e-5 1.77608e-4 8.8804e-5] / [1 -1.9995 0.9995] *  # and then
+      [0.0061116 0.0122232 0.0061116] / [1 -1.9693284 0.9937748]
+
+    """
+  expect run("--widths 7-8,12 --decay 0.999", source) == printed(
+    """
+      width  fraction  verdict     decay rate
+      exact         -  passes      < 0.997754
+          7    20/5/5  not stable
+          8    20/6/6  passes      < 0.997724
+         12  20/10/10  passes      < 0.997748
+
+      Passing widths: 8,12
+      Recommended: 8 bits, with 20/6/6 fraction bits
+      controller = [4059402 -8083824 4024482] / [1048576 -2020964 972388] @ 24 * [60 -117 59] / [64 -117 55] * [1 2 1] / [64 -106 45]
       """,
     rate: "0.999",
   )
@@ -228,97 +209,24 @@ test "a pole that another section cancels still fails" {
   )
 }
 
-test "a section has to be causal by itself" {
-  source = "controller = [0.5] / [1 -0.2]\n  * [1 -0.5] / [1]\nplant = [0.5] / [1 -0.9]\n"
-  expect run("--widths 8", source) == refused(
-    "line 2, column 5: the numerator's degree is above the denominator's, so it isn't causal"
-  )
-}
-
-test "a fixed section keeps its width, and the others take the one that's tried" {
-  source = """
-    controller = [3.8713472 -7.7093353 3.8380452] / [1 -1.927341 0.927341] @ 24 *  # and then
-      [0.93048986 -1.8324401 0.92469735] / [1 -1.8324401 0.85518721] *  # and then
-      [0.0132509 0.0265018 0.0132509] / [1 -1.651744 0.7047476]
-    plant = [8.8804e-5 1.77608e-4 8.8804e-5] / [1 -1.9995 0.9995] *  # and then
-      [0.0061116 0.0122232 0.0061116] / [1 -1.9693284 0.9937748]
-
-    """
-  expect run("--widths 7-8,12 --decay 0.999", source) == printed(
+test "a plant's factor needn't be causal by itself" {
+  source = "controller = [0.3] / [1]\nplant = [1 -0.5] / [1]*[0.5] / [1 -0.9]*[1] / [1 -0.2]\n"
+  expect run("--widths 3,8 --decay 0.83", source) == printed(
     """
       width  fraction  verdict     decay rate
-      exact         -  passes      < 0.997754
-          7    20/5/5  not stable
-          8    20/6/6  passes      < 0.997724
-         12  20/10/10  passes      < 0.997748
+      exact         -  passes      < 0.822312
+          3         2  too slow    < 0.834136
+          8         7  passes      < 0.823037
 
-      Passing widths: 8,12
-      Recommended: 8 bits, with 20/6/6 fraction bits
-      controller = [4059402 -8083824 4024482] / [1048576 -2020964 972388] @ 24 * [60 -117 59] / [64 -117 55] * [1 2 1] / [64 -106 45]
+      Passing widths: 8
+      Recommended: 8 bits, with 7 fraction bits
+      controller = [38] / [128]
       """,
-    rate: "0.999",
+    rate: "0.83",
   )
 }
 
-test "a width is refused in the plant, or on every section" {
-  in_plant = "controller = [0.5] / [1]\nplant = [0.5] / [1 -0.9] @ 16\n"
-  all_fixed = "controller = [0.5] / [1] @ 16 * [1 0] / [1 -0.2] @ 8\nplant = [0.5] / [1 -0.9]\n"
-  expect run("--widths 8", in_plant)
-    == refused("line 2, column 26: the plant isn't rounded, so it can't have a width")
-  expect run("--widths 8", all_fixed)
-    == refused("line 1, column 14: every section's width is fixed, which leaves no width to try")
-}
-
-test "a forgotten `*` is blamed, and not the widths or the degrees" {
-  in_controller = """
-    controller = [2.5 -2.4] / [1 -1] @ 24
-      [0.3 0.3] / [1 -0.4]
-    plant = [1 -0.5] / [1] * [0.1] / [1 -1.8 0.81]
-
-    """
-  in_plant = "controller = [0.5] / [1]\nplant = [1 -0.5] / [1] [0.1] / [1 -1.8 0.81]\n"
-  expect run("--widths 8", in_controller)
-    == refused("line 2, column 3: a `*` is missing before this `[`")
-  expect run("--widths 8", in_plant)
-    == refused("line 2, column 24: a `*` is missing before this `[`")
-}
-
-test "a second width is blamed, and not the other sections" {
-  source = "controller = [1]/[1] @ 8 @ 9 * [1]/[1]\nplant = [0.1] / [1 -0.5]\n"
-  expect run("--widths 8", source) == refused("line 1, column 26: the section already has a width")
-}
-
-test "a rate that's refused for its exponent is told the limit" {
-  source = "controller = [0.5] / [1]\nplant = [0.1] / [1 -0.5]\n"
-  expect run("--widths 8 --decay 1e-10000", source) == refused(
-    "--decay must be a number above 0 and at most 1, with any exponent from -9999 to 9999 (see --help)"
-  )
-}
-
-// The two lines of a loop, and then the last line of its report.
-fn help_examples() -> List<Text> {
-  help = run("--help").stdout
-  help.lines().filter(line => line.contains(" = [")).map(line => "{line}")
-}
-
-test "the README's cascade runs as shown, and so does the help's" {
-  from_help = help_examples()[..2].join("\n")
-  expect run("--widths 2-4,8 --decay 0.97", each(cascade, from_help)) == printed(
-    """
-      width  fraction  verdict     decay rate
-      exact         -  passes      < 0.961203
-          2      21/1  too slow    < 0.983949
-          3      21/2  passes      < 0.961186
-          4      21/3  passes      < 0.961510
-          8      21/7  passes      < 0.961219
-
-      Passing widths: 3-4,8
-      Recommended: 3 bits, with 21/2 fraction bits
-      controller = [5242880 -5033165] / [2097152 -2097152] @ 24 * [1 1] / [4 -2]
-      """,
-    rate: "0.97",
-  )
-}
+// ---- Decimals ----
 
 test "--decimals divides the last line's integers by a0" {
   source = """
@@ -352,6 +260,23 @@ test "decimals are rounded to eight places, as in the README" {
       """,
     rate: "0.997",
   )
+}
+
+test "a decimal that's halfway goes to the even digit" {
+  source = """
+    controller = [0.001953125 -0.005859375] / [1 -0.25]
+    plant = [1] / [1 -0.5]
+
+    """
+  expect run("--widths 10 --decimals", source) == printed("""
+    width  fraction  verdict     decay rate
+    exact         -  passes      < 0.518083
+       10         9  passes      < 0.518083
+
+    Passing widths: 10
+    Recommended: 10 bits, with 9 fraction bits
+    controller = [0.00195312 -0.00585938] / [1 -0.25]
+    """)
 }
 
 test "each section is divided by its own a0, and keeps its fixed width" {
@@ -395,23 +320,6 @@ test "decimals keep whole numbers, leading zeros and warnings" {
     """)
 }
 
-test "a decimal that's halfway goes to the even digit" {
-  source = """
-    controller = [0.001953125 -0.005859375] / [1 -0.25]
-    plant = [1] / [1 -0.5]
-
-    """
-  expect run("--widths 10 --decimals", source) == printed("""
-    width  fraction  verdict     decay rate
-    exact         -  passes      < 0.518083
-       10         9  passes      < 0.518083
-
-    Passing widths: 10
-    Recommended: 10 bits, with 9 fraction bits
-    controller = [0.00195312 -0.00585938] / [1 -0.25]
-    """)
-}
-
 test "--decimals changes nothing if no width passes" {
   source = """
     controller = [3] / [1]
@@ -429,10 +337,6 @@ test "--decimals changes nothing if no width passes" {
       """,
     exit_code: 1,
   )
-}
-
-test "--decimals takes no value" {
-  expect run("servo.loop --decimals=4") == refused("--decimals doesn't take a value (see --help)")
 }
 
 // At eight places, this controller's bound would be 0.997754.
@@ -476,17 +380,128 @@ test "decimals don't show a faint term of a denominator as zero" {
     """)
 }
 
-test "a thousand fraction bits are written with no comma" {
-  source = "controller = [0.3 6e-9 0] / [1 0 0]\nplant = [0.5] / [1 -0.9876543]\n"
-  expect run("--widths 1002 --decimals", source) == printed("""
-    width  fraction  verdict     decay rate
-    exact         -  passes      < 0.837655
-     1002      1001  passes      < 0.837655
+// ---- Commas ----
 
-    Passing widths: 1002
-    Recommended: 1002 bits, with 1001 fraction bits
-    controller = [0.3 0.00000001 0] / [1 0 0]
+// A gain of 0.5 leaves the pole at 1.05. A gain of 5 would move it to 0.6.
+test "a gain with a decimal comma isn't taken for another gain" {
+  plant = "plant = [0.1] / [1 -1.1]"
+  expect run("-w 8", "controller = [0.5] / [1] {plant}").exit_code == 1
+  expect run("-w 8", "controller = [0,5] / [1] {plant}")
+    == refused("line 1, column 15: `0,5` is ambiguous: write `0.5` or `0, 5`")
+}
+
+// Read as z + 200.5, this plant would pass.
+test "a gain with a thousands separator isn't taken for two coefficients" {
+  source = "controller = [2] / [1]\nplant = [1,200.5] / [1000 -900]\n"
+  expect run("--widths 8", source.replace(",", "")).exit_code == 1
+  expect run("--widths 8", source)
+    == refused("line 2, column 10: `1,200.5` is ambiguous: write `1200.5` or `1, 200.5`")
+}
+
+test "commas that can't be inside one number separate a list" {
+  source = """
+    controller = [0.25] / [1]
+    plant = [1, 200.5] / [1000,-900] * [0,100,200] / [1000, 0] * [1,200.5,3] / [1000,-180,81]
+
+    """
+  expect run("--widths 8", source) == printed("""
+    width  fraction  verdict     decay rate
+    exact         -  passes      < 0.895868
+        8         7  passes      < 0.895868
+
+    Passing widths: 8
+    Recommended: 8 bits, with 7 fraction bits
+    controller = [32] / [128]
     """)
+}
+
+// ---- Refused options ----
+
+test "a bad width ends with 2" {
+  expect run("servo.loop -w 1")
+    == refused("--widths must list widths from 2 to 65535, as in 8,12-16 (see --help)")
+}
+
+test "a bad rate ends with 2, and is told the limits" {
+  bad_rate = refused(
+    "--decay must be a number above 0 and at most 1, with any exponent from -9999 to 9999 (see --help)"
+  )
+  source = "controller = [0.5] / [1]\nplant = [0.1] / [1 -0.5]\n"
+  expect run("servo.loop -d 1.5") == bad_rate
+  expect run("--widths 8 --decay 1e-10000", source) == bad_rate
+}
+
+test "--decimals takes no value" {
+  expect run("servo.loop --decimals=4") == refused("--decimals doesn't take a value (see --help)")
+}
+
+// ---- Refused files ----
+
+test "bad input ends with 2, and says where" {
+  expect run("x") == refused("\"x\": no such file or folder")
+  expect run("", "\nplant = 1") == refused("line 2, column 9: expected `[`")
+}
+
+test "a section has to be causal by itself" {
+  source = "controller = [0.5] / [1 -0.2]\n  * [1 -0.5] / [1]\nplant = [0.5] / [1 -0.9]\n"
+  expect run("--widths 8", source) == refused(
+    "line 2, column 5: the numerator's degree is above the denominator's, so it isn't causal"
+  )
+}
+
+test "a width is refused in the plant, or on every section" {
+  in_plant = "controller = [0.5] / [1]\nplant = [0.5] / [1 -0.9] @ 16\n"
+  all_fixed = "controller = [0.5] / [1] @ 16 * [1 0] / [1 -0.2] @ 8\nplant = [0.5] / [1 -0.9]\n"
+  expect run("--widths 8", in_plant)
+    == refused("line 2, column 26: the plant isn't rounded, so it can't have a width")
+  expect run("--widths 8", all_fixed)
+    == refused("line 1, column 14: every section's width is fixed, which leaves no width to try")
+}
+
+test "a forgotten `*` is blamed, and not the widths or the degrees" {
+  in_controller = """
+    controller = [2.5 -2.4] / [1 -1] @ 24
+      [0.3 0.3] / [1 -0.4]
+    plant = [1 -0.5] / [1] * [0.1] / [1 -1.8 0.81]
+
+    """
+  in_plant = "controller = [0.5] / [1]\nplant = [1 -0.5] / [1] [0.1] / [1 -1.8 0.81]\n"
+  expect run("--widths 8", in_controller)
+    == refused("line 2, column 3: a `*` is missing before this `[`")
+  expect run("--widths 8", in_plant)
+    == refused("line 2, column 24: a `*` is missing before this `[`")
+}
+
+test "a second width is blamed, and not the other sections" {
+  source = "controller = [1]/[1] @ 8 @ 9 * [1]/[1]\nplant = [0.1] / [1 -0.5]\n"
+  expect run("--widths 8", source) == refused("line 1, column 26: the section already has a width")
+}
+
+// ---- The help ----
+
+// The two lines of a loop, and then the last line of its report.
+fn help_examples() -> List<Text> {
+  help = run("--help").stdout
+  help.lines().filter(line => line.contains(" = [")).map(line => "{line}")
+}
+
+test "the README's cascade runs as shown, and so does the help's" {
+  from_help = help_examples()[..2].join("\n")
+  expect run("--widths 2-4,8 --decay 0.97", each(cascade, from_help)) == printed(
+    """
+      width  fraction  verdict     decay rate
+      exact         -  passes      < 0.961203
+          2      21/1  too slow    < 0.983949
+          3      21/2  passes      < 0.961186
+          4      21/3  passes      < 0.961510
+          8      21/7  passes      < 0.961219
+
+      Passing widths: 3-4,8
+      Recommended: 3 bits, with 21/2 fraction bits
+      controller = [5242880 -5033165] / [2097152 -2097152] @ 24 * [1 1] / [4 -2]
+      """,
+    rate: "0.97",
+  )
 }
 
 test "the help's example of --decimals runs as shown" {
