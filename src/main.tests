@@ -44,6 +44,63 @@ test "a comment that ends with a bare CR doesn't hide the next coefficient" {
   expect run("-w 8", source).stdout.contains("    8         7  not stable\n")
 }
 
+test "a file from any editor is read, and tried at the usual widths" {
+  source = "\u{feff}plant = [1] / [1 # a0\r-1.3]\r\ncontroller = [0 0.3] / [1]\n"
+  expect run("-", source) == printed("""
+    width  fraction  verdict     decay rate
+    exact         -  not stable
+        2         1  passes      < 0.800001
+        3         2  not stable
+        4         3  not stable
+        5         4  passes      < 0.987501
+        6         5  passes      < 0.987501
+        7         6  not stable
+        8         7  not stable
+        9         8  passes      < 0.999219
+       10         9  passes      < 0.999219
+       11        10  not stable
+       12        11  not stable
+       13        12  passes      < 0.999952
+       14        13  passes      < 0.999952
+       15        14  not stable
+       16        15  not stable
+       17        16  passes      < 0.999997
+       18        17  passes      < 0.999997
+       19        18  not stable
+       20        19  not stable
+       21        20  passes      < 0.9999999
+       22        21  passes      < 0.9999999
+       23        22  not stable
+       24        23  not stable
+       25        24  passes      < 0.99999999
+       26        25  passes      < 0.99999999
+       27        26  not stable
+       28        27  not stable
+       29        28  passes      < 0.9999999993
+       30        29  passes      < 0.9999999993
+       31        30  not stable
+       32        31  not stable
+
+    Passing widths: 2,5-6,9-10,13-14,17-18,21-22,25-26,29-30
+    Recommended: 2 bits, with 1 fraction bit
+    controller = [1] / [2]
+    """)
+}
+
+test "the last --widths counts, and each of its widths is tried once, in order" {
+  source = "controller = [-0.99] / [1]\nplant = [1 0] / [1 0]\n"
+  expect run("-w 2 -w 8,4,4", source) == printed("""
+    width  fraction  verdict     decay rate
+    exact         -  passes      < 0.000001
+        4         3  ill-posed
+        8         7  passes      < 0.000001
+
+    Passing widths: 8
+    Recommended: 8 bits, with 7 fraction bits
+    controller = [-127] / [128]
+    """)
+}
+
 test "lost output ends with 3" {
   with_tool(() => {
     process = start_command(each("servo.loop", "servo.loop -w 2", "--help", "servo.loop -h"))
@@ -88,6 +145,27 @@ test "a loop on the edge never passes, and the exit code is 1" {
       """,
     exit_code: 1,
   )
+}
+
+test "an integrator that's pasted from floating point is just inside the circle" {
+  controller = "controller = [1 -1] / [1 -0.5]"
+  pasted = "{controller}\nplant = [0.001 0.001] / [1 -1.990049833749168 0.9900498337491681]\n"
+  expect run("", pasted).stdout.contains("Recommended: 2 bits")
+  expect run("-w 2,16 -d 0.9999", pasted) == printed(
+    """
+      width  fraction  verdict     decay rate
+      exact         -  too slow    < 0.999999999999993
+          2         0  too slow    < 0.999999999999992
+         16        14  too slow    < 0.999999999999993
+
+      No tested width passes.
+      """,
+    rate: "0.9999",
+    exit_code: 1,
+  )
+
+  factored = "{controller}\nplant = [1] / [1 -1] * [0.001 0.001] / [1 -0.9900498337491681]\n"
+  expect run("", factored).stdout.count("not stable") == 32
 }
 
 test "rounding can leave a loop with no solution" {
@@ -224,6 +302,21 @@ test "a plant's factor needn't be causal by itself" {
       """,
     rate: "0.83",
   )
+}
+
+test "a plant with a zero factor is causal" {
+  source = "controller = [0.01] / [1]\nplant = [1 0 0] / [1] * [0] / [1 -0.5]\n"
+  expect run("--widths 2-3 --decimals", source) == printed("""
+    width  fraction  verdict     decay rate
+    exact         -  passes      < 0.500001
+        2         1  passes      < 0.500001
+        3         2  passes      < 0.500001
+
+    Passing widths: 2-3
+    Recommended: 2 bits, with 1 fraction bit
+    Warning: the numerator is zero at this width, so the controller does nothing.
+    controller = [0] / [1]
+    """)
 }
 
 // ---- Decimals ----
@@ -398,6 +491,11 @@ test "a gain with a thousands separator isn't taken for two coefficients" {
     == refused("line 2, column 10: `1,200.5` is ambiguous: write `1200.5` or `1, 200.5`")
 }
 
+test "ambiguous commas are blamed ahead of an earlier slip" {
+  expect run("", "controller = [1] [1]\nplant = [1,200] / [1 0]\n")
+    == refused("line 2, column 10: `1,200` is ambiguous: write `1200`, `1.200` or `1, 200`")
+}
+
 test "commas that can't be inside one number separate a list" {
   source = """
     controller = [0.25] / [1]
@@ -475,6 +573,20 @@ test "a forgotten `*` is blamed, and not the widths or the degrees" {
 test "a second width is blamed, and not the other sections" {
   source = "controller = [1]/[1] @ 8 @ 9 * [1]/[1]\nplant = [0.1] / [1 -0.5]\n"
   expect run("--widths 8", source) == refused("line 1, column 26: the section already has a width")
+}
+
+test "of two faulty products, the first in the file is blamed" {
+  (controller, plant) = ("controller = [1] / [1] @ 8\n", "plant = [1 0] / [1]\n")
+  expect run("", plant + controller) == refused(
+    "line 1, column 9: the numerator's degree is above the denominator's, so it isn't causal"
+  )
+  expect run("", controller + plant)
+    == refused("line 1, column 14: every section's width is fixed, which leaves no width to try")
+}
+
+test "a slip is blamed ahead of its own ratio and an earlier product" {
+  expect run("", "controller = [1] / [1] @ 8\nplant = [1] / [0] x [1] / [1 0]\n")
+    == refused("line 2, column 19: expected `controller` or `plant`")
 }
 
 // ---- The help ----
