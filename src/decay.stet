@@ -130,7 +130,7 @@ spec fn power_so_far(base: Int, exponent: Int, done: Int) -> Int {
   if exponent < done { power(base, exponent) } else { 1 }
 }
 
-const usual_places = 6
+const min_bound_places = 6
 
 // Returns the smallest radius with six places that has every root inside it. It takes more places
 // where six couldn't show a rate that's below 1 and within `limit`. The roots must be inside
@@ -140,8 +140,8 @@ fn bound(polynomial: [Integer], limit: Number) -> Number {
   claim decays_faster_than(values(polynomial), result)
 
   // Two exact tests confirm a good guess, where the search would take twenty.
-  guess = Number { digits: estimate(polynomial, limit), places: usual_places }
-  below = Number { digits: guess.digits.sub_int(1), places: usual_places }
+  guess = Number { digits: estimate(polynomial, limit), places: min_bound_places }
+  below = Number { digits: guess.digits.sub_int(1), places: min_bound_places }
   if is_inside(polynomial, guess) and not is_inside(polynomial, below) { return guess }
 
   found = search(polynomial, limit)
@@ -151,12 +151,12 @@ fn bound(polynomial: [Integer], limit: Number) -> Number {
 
 // Guesses the digits of the bound. The guess is never above `highest_bound`.
 fn estimate(polynomial: [Integer], limit: Number) -> Integer {
-  claim result.value() <= highest_digits(limit, usual_places)
+  claim result.value() <= highest_digits(limit, min_bound_places)
 
-  var low = Integer.from_int(0), high = highest_bound(limit, usual_places)
+  var low = Integer.from_int(0), high = highest_bound(limit, min_bound_places)
   while halfway(low, high) is some(middle) {
     // Poles often lie exactly on a round radius, where an inexact test would be a toss-up.
-    just_inside = Number { digits: middle.mul_int(10_000).sub_int(1), places: usual_places + 4 }
+    just_inside = Number { digits: middle.mul_int(10_000).sub_int(1), places: min_bound_places + 4 }
     if schur_cohn.seems_stable(stretch(polynomial, just_inside)) {
       high = middle
     } else {
@@ -174,7 +174,7 @@ fn search(polynomial: [Integer], limit: Number) -> Number {
   places = places_needed(polynomial, limit)
   spec (p, one) = (values(polynomial), power(10, places))
   var low = Integer.from_int(0), high = highest_bound(limit, places)
-  if places > usual_places {
+  if places > min_bound_places {
     low = highest_bound(limit, places - 1).mul_int(10)
     proof one_place_fewer(p, limit, places)
   }
@@ -200,19 +200,19 @@ fn search(polynomial: [Integer], limit: Number) -> Number {
 // thousands of places from the edge, so this doubles them and then halves the gap.
 fn places_needed(polynomial: [Integer], limit: Number) -> Size {
   spec p = values(polynomial)
-  claim result >= usual_places and can_show(p, limit, result)
-  claim result == usual_places or not can_show(p, limit, result - 1)
+  claim result >= min_bound_places and can_show(p, limit, result)
+  claim result == min_bound_places or not can_show(p, limit, result - 1)
 
-  var too_few: Size = usual_places - 1, enough: Size = usual_places
+  var too_few: Size = min_bound_places - 1, enough: Size = min_bound_places
   while not has_bound(polynomial, limit, enough) {
-    invariant usual_places - 1 <= too_few < enough
+    invariant min_bound_places - 1 <= too_few < enough
 
     (too_few, enough) = (enough, 2 * enough)
   }
 
   while enough - too_few > 1 {
-    invariant usual_places - 1 <= too_few < enough and can_show(p, limit, enough)
-    invariant too_few < usual_places or not can_show(p, limit, too_few)
+    invariant min_bound_places - 1 <= too_few < enough and can_show(p, limit, enough)
+    invariant too_few < min_bound_places or not can_show(p, limit, too_few)
 
     middle = (too_few + enough) / 2
     if has_bound(polynomial, limit, middle) { enough = middle } else { too_few = middle }

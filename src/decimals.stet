@@ -10,7 +10,7 @@ import ./transfer { Transfer }
 
 pub data DecimalSection { numerator: List<Number>, denominator: List<Number>, fixed_width: Width? }
 
-const usual_places = 8
+const short_places = 8
 
 // Eight places can describe another loop than the one that was tested, even an unstable one. So
 // they're only used if that loop has the trial's verdict and bound, and has lost no coefficient.
@@ -42,7 +42,7 @@ pub fn of_trial(trial: Trial, plant: Transfer, required: Required) -> List<Decim
   }
 
   :tested(sections, verdict) = trial.outcome else return none
-  short = sections.map(section => divide_section(section, usual_places))
+  short = sections.map(section => divide_section(section, short_places))
   if keeps_every_term(short, sections) and judge_pasted(short, plant, required) == verdict {
     return short
   }
@@ -56,7 +56,7 @@ fn keeps_every_term(shown: [DecimalSection], sections: [RoundedSection]) -> Bool
   claim result == every i, section in sections { has_same_zeros(shown[i], section) }
 
   for i, section in sections {
-    words = section.rounded.controller
+    words = section.rounded.words
     if not zeros_match(shown[i].numerator, words.numerator) { return false }
     if not zeros_match(shown[i].denominator, words.denominator) { return false }
   }
@@ -92,7 +92,7 @@ fn divide_section(section: RoundedSection, places: Size) -> DecimalSection {
     is_exact(result, section) and has_same_zeros(result, section)
   }
 
-  words = section.rounded.controller
+  words = section.rounded.words
   lead = words.denominator[0]
   DecimalSection {
     numerator: words.numerator.map(word => divide(word, lead, places)),
@@ -117,7 +117,7 @@ fn divide(word: Integer, lead: Integer, places: Size) -> Number {
 
 // Whether the section has the same shape, with each integer divided by a0 to this many places.
 spec fn is_divided(shown: DecimalSection, section: RoundedSection, places: Int) -> Bool {
-  words = section.rounded.controller
+  words = section.rounded.words
   lead = words.denominator[0].value()
   shown.fixed_width == section.fixed_width
     and are_quotients(shown.numerator, words.numerator, lead, places)
@@ -138,7 +138,7 @@ spec fn is_quotient(shown: Number, word: Int, lead: Int, places: Int) -> Bool {
 }
 
 spec fn is_exact(shown: DecimalSection, section: RoundedSection) -> Bool {
-  words = section.rounded.controller
+  words = section.rounded.words
   lead = words.denominator[0].value()
   are_exact(shown.numerator, words.numerator, lead)
     and are_exact(shown.denominator, words.denominator, lead)
@@ -154,7 +154,7 @@ spec fn is_exact_quotient(shown: Number, word: Int, lead: Int) -> Bool {
 }
 
 pub spec fn has_same_zeros(shown: DecimalSection, section: RoundedSection) -> Bool {
-  words = section.rounded.controller
+  words = section.rounded.words
   are_zero_together(shown.numerator, words.numerator)
     and are_zero_together(shown.denominator, words.denominator)
 }

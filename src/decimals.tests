@@ -30,8 +30,9 @@ test "a tiny quotient has no exponent, and is never -0" {
 }
 
 test "a section keeps its leading zeros and its fixed width" {
-  controller = Transfer { numerator: integers([0, 38, 0]), denominator: integers([128, -64, 0]) }
-  section = RoundedSection { rounded: Rounded { fraction_bits: 7, controller }, fixed_width: 8 }
+  words = Transfer { numerator: integers([0, 38, 0]), denominator: integers([128, -64, 0]) }
+  section = RoundedSection { rounded: Rounded { fraction_bits: 7, words }, fixed_width: 8 }
+
   shown = divide_section(section, 8)
   expect "{shown.numerator} / {shown.denominator}" == "[0, 0.296875, 0] / [1, -0.5, 0]"
   expect shown.fixed_width == 8

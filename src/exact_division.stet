@@ -13,12 +13,12 @@ part proofs/exact_division
 // exact, and almost never otherwise.
 const check_bits = 64
 
-// The ratio factor / divisor.
-pub type Ratio {
+// Multiplies by factor / divisor, where that leaves no remainder.
+pub type Multiplier {
   negative: Bool,
-  residue: Nat,  // The ratio's magnitude, modulo 2^precision.
+  residue: Nat,  // The magnitude of factor / divisor, modulo 2^precision.
   precision: Size,
-  growth: Int,  // The ratio's magnitude is below 2^growth.
+  growth: Int,  // That magnitude is below 2^growth.
   pub readonly factor: ProofOnly<Integer>,
   pub readonly divisor: ProofOnly<Nat>,
 }
@@ -29,9 +29,14 @@ pub type Ratio {
   )
   claim @growth > bit_size(@factor.magnitude.value()) - bit_size(@divisor.value())
 
-// Returns the two ratios first / divisor and second / divisor, which share the work of inverting.
-// They can multiply numbers of up to `operand_bits` bits.
-pub fn ratios(first: Integer, second: Integer, divisor: Nat, operand_bits: Size) -> (Ratio, Ratio) {
+// Returns the multipliers for first / divisor and second / divisor, which share the work of
+// inverting. They can multiply numbers of up to `operand_bits` bits.
+pub fn multipliers(
+  first: Integer,
+  second: Integer,
+  divisor: Nat,
+  operand_bits: Size,
+) -> (Multiplier, Multiplier) {
   require divisor.is_odd()
   claim result.0.factor == first and result.0.divisor == divisor
   claim result.1.factor == second and result.1.divisor == divisor
@@ -41,7 +46,7 @@ pub fn ratios(first: Integer, second: Integer, divisor: Nat, operand_bits: Size)
   precision = max(operand_bits + growth, 0) + check_bits
   inverse = invert(divisor, precision)
   (
-    Ratio {
+    Multiplier {
       negative: first.negative,
       residue: low_product(first.magnitude, inverse, precision),
       precision,
@@ -49,7 +54,7 @@ pub fn ratios(first: Integer, second: Integer, divisor: Nat, operand_bits: Size)
       factor: proof_only(first),
       divisor: proof_only(divisor),
     },
-    Ratio {
+    Multiplier {
       negative: second.negative,
       residue: low_product(second.magnitude, inverse, precision),
       precision,
@@ -60,8 +65,8 @@ pub fn ratios(first: Integer, second: Integer, divisor: Nat, operand_bits: Size)
   )
 }
 
-// Returns the ratio times `operand`, which must come to a whole number.
-pub fn Ratio.times(self, operand: Integer) -> Integer {
+// Returns `operand` times factor / divisor, which must come to a whole number.
+pub fn Multiplier.times(self, operand: Integer) -> Integer {
   require operand.magnitude.bit_length() + @growth + check_bits <= @precision
   spec dividend = @factor.value() * operand.value()
   claim if divides(@divisor.value(), dividend) { result.value() * @divisor.value() == dividend }

@@ -24,12 +24,12 @@ test "an inverse times its number is 1" (limbs: Limbs, bits: Precision) {
 }
 
 // Part of the divisor is in the factor and the rest is in the operand, so neither is a multiple.
-test "a ratio gives the whole quotient" (parts: [Limbs; 4], signs: [Bool; 2]) {
+test "a multiplier gives the whole quotient" (parts: [Limbs; 4], signs: [Bool; 2]) {
   (left, right) = (odd(parts[0]), odd(parts[1]))
   a = Integer.from_sign_and_magnitude(signs[0], natural(parts[2]))
   b = Integer.from_sign_and_magnitude(signs[1], natural(parts[3]))
   operand = b.mul(right.to_integer())
-  (first, second) = ratios(
+  (first, second) = multipliers(
     a.mul(left.to_integer()),
     left.to_integer().neg(),
     left.mul(right),
@@ -43,6 +43,6 @@ test "a ratio gives the whole quotient" (parts: [Limbs; 4], signs: [Bool; 2]) {
 
 test "a division that leaves a remainder stops the program" {
   sim.allow_panics(1)
-  (seventh, _) = ratios(Integer.from_int(1), Integer.from_int(2), Nat.from_u64(7), 8)
+  (seventh, _) = multipliers(Integer.from_int(1), Integer.from_int(2), Nat.from_u64(7), 8)
   expect tasks.isolated(() => seventh.times(Integer.from_int(100))) fails tasks.StopReport { .. }
 }

@@ -7,49 +7,43 @@ pub type Width = Int where 2 <= it <= 65_535
 
 // Each coefficient is the designed one times 2^fraction_bits, once the denominator has been made to
 // start with 1. So it now starts with 2^fraction_bits, which is a shift and needs no word.
-pub data Rounded { fraction_bits: Size, controller: Transfer }
+pub data Rounded { fraction_bits: Size, words: Transfer }
 
 // Uses as many fraction bits as the largest coefficient leaves, up to all but the sign. Returns
 // none if a coefficient overflows even with no fraction.
-pub fn round(controller: Transfer, width: Width) -> Rounded? {
+pub fn round(section: Transfer, width: Width) -> Rounded? {
   claim if result is some(rounded) {
     rounded.fraction_bits < width
-      and rounded.controller.denominator[0].value() == big.power(2, rounded.fraction_bits)
+      and rounded.words.denominator[0].value() == big.power(2, rounded.fraction_bits)
   }
 
   // No stored coefficient overflows its word.
   claim if result is some(rounded) {
-    all_fit(rounded.controller.numerator, width)
-      and all_fit(rounded.controller.denominator[1..], width)
+    all_fit(rounded.words.numerator, width) and all_fit(rounded.words.denominator[1..], width)
   }
 
   // No coefficient is lost, and each goes to its nearest word, or in a tie to the even one.
-  claim if result is some(Rounded { fraction_bits, controller: words }) {
-    all_nearest(words.numerator, controller.numerator, controller.denominator[0], fraction_bits)
-      and all_nearest(
-        words.denominator,
-        controller.denominator,
-        controller.denominator[0],
-        fraction_bits,
-      )
+  claim if result is some(Rounded { fraction_bits, words }) {
+    all_nearest(words.numerator, section.numerator, section.denominator[0], fraction_bits)
+      and all_nearest(words.denominator, section.denominator, section.denominator[0], fraction_bits)
   }
 
   // Every finer binary point overflows. So if there's no result, they all do.
   claim every bits in 0..width {
     if result is none or result is some(rounded) and bits > rounded.fraction_bits {
-      overflows(controller, width, bits)
+      overflows(section, width, bits)
     }
   }
 
-  lead = controller.denominator[0]
+  lead = section.denominator[0]
   limit = Integer.from_int(1).shl(width - 1)
   for fraction_bits in reverse 0..width {
-    invariant every bits in fraction_bits..width { overflows(controller, width, bits) }
+    invariant every bits in fraction_bits..width { overflows(section, width, bits) }
 
-    numerator = scale(controller.numerator, lead, fraction_bits)
-    denominator = scale(controller.denominator, lead, fraction_bits)
+    numerator = scale(section.numerator, lead, fraction_bits)
+    denominator = scale(section.denominator, lead, fraction_bits)
     if are_within(numerator, limit) and are_within(denominator[1..], limit) {
-      return Rounded { fraction_bits, controller: Transfer { numerator, denominator } }
+      return Rounded { fraction_bits, words: Transfer { numerator, denominator } }
     }
   }
 
@@ -65,10 +59,10 @@ spec fn all_fit(words: [Integer], width: Int) -> Bool {
 }
 
 // Whether some stored coefficient's nearest word is too large at this binary point.
-spec fn overflows(controller: Transfer, width: Int, fraction_bits: Int) -> Bool {
-  lead = controller.denominator[0]
-  any_too_large(controller.numerator, lead, width, fraction_bits)
-    or any_too_large(controller.denominator[1..], lead, width, fraction_bits)
+spec fn overflows(section: Transfer, width: Int, fraction_bits: Int) -> Bool {
+  lead = section.denominator[0]
+  any_too_large(section.numerator, lead, width, fraction_bits)
+    or any_too_large(section.denominator[1..], lead, width, fraction_bits)
 }
 
 spec fn any_too_large(terms: [Integer], lead: Integer, width: Int, fraction_bits: Int) -> Bool {

@@ -1,9 +1,9 @@
 import ./helpers { integers }
 
 fn words(numerator: [Int], denominator: [Int], width: Width) -> Text {
-  controller = Transfer { numerator: integers(numerator), denominator: integers(denominator) }
-  rounded = round(controller, width) else return "overflows"
-  "{rounded.fraction_bits}: {rounded.controller.numerator} / {rounded.controller.denominator}"
+  section = Transfer { numerator: integers(numerator), denominator: integers(denominator) }
+  rounded = round(section, width) else return "overflows"
+  "{rounded.fraction_bits}: {rounded.words.numerator} / {rounded.words.denominator}"
 }
 
 test "the largest coefficient sets the binary point" {

@@ -90,7 +90,7 @@ fn warnings(sections: [RoundedSection]) -> Text {
 
   var out = ""
   for i, section in sections {
-    if section.rounded.controller.numerator.all(word => word.is_zero()) {
+    if section.rounded.words.numerator.all(word => word.is_zero()) {
       whose = if sections.size == 1 { "the" } else { "section {i + 1}'s" }
       out.add("Warning: {whose} numerator is zero at this width, so the controller does nothing.\n")
     }
@@ -118,7 +118,7 @@ fn row(width: Str, fraction: Str, column: Size, verdict: Str, rate: Str) -> Text
 fn ratio(section: RoundedSection) -> Text {
   claim result == ratio_text(section)
 
-  words = section.rounded.controller
+  words = section.rounded.words
   "{bracketed(words.numerator)} / {bracketed(words.denominator)}{at_width(section.fixed_width)}"
 }
 
@@ -238,7 +238,7 @@ spec fn warnings_text(sections: [RoundedSection], count: Int) -> [u8] {
 
   if not 0 < count <= sections.size { return "" }
   earlier = warnings_text(sections, count - 1)
-  if any word in sections[count - 1].rounded.controller.numerator { word.value() != 0 } {
+  if any word in sections[count - 1].rounded.words.numerator { word.value() != 0 } {
     return earlier
   }
 
@@ -250,7 +250,7 @@ spec fn warnings_text(sections: [RoundedSection], count: Int) -> [u8] {
 }
 
 spec fn ratio_text(section: RoundedSection) -> [u8] {
-  words = section.rounded.controller
+  words = section.rounded.words
   section_text(listed(words.numerator), listed(words.denominator), section.fixed_width)
 }
 

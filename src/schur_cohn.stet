@@ -62,7 +62,7 @@ fn next_row(row: [Integer], divisor: Nat) -> List<Integer> {
 
   degree = row.size - 1
   spec (p, exact) = (values(row), divided_step(values(row), divisor.value()))
-  (for_sums, for_differences) = exact_division.ratios(
+  (for_sums, for_differences) = exact_division.multipliers(
     row[0].sub(row[degree]),
     row[0].add(row[degree]),
     divisor,

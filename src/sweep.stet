@@ -11,7 +11,7 @@ import ./transfer { Transfer }
 pub data RoundedSection { rounded: Rounded, fixed_width: Width? }
 
 pub spec fn has_shift(section: RoundedSection) -> Bool {
-  section.rounded.controller.denominator[0].value() == big.power(2, section.rounded.fraction_bits)
+  section.rounded.words.denominator[0].value() == big.power(2, section.rounded.fraction_bits)
 }
 
 // Both cases have an item for each section, in order. One that overflows has no fraction bits.
@@ -53,7 +53,7 @@ fn try_width(given: Design, width: Width, required: Required) -> Trial {
       alone.has(none) and fraction_bits == alone.map(section => section?.rounded.fraction_bits)
     :tested(sections, verdict) => alone == sections.map(section => some(section))
       and verdict
-        == judge_loop(sections.map(section => section.rounded.controller), given.plant, required)
+        == judge_loop(sections.map(section => section.rounded.words), given.plant, required)
   }
 
   attempts = given.controller.map(section => round_section(section, width))
@@ -67,7 +67,7 @@ fn try_width(given: Design, width: Width, required: Required) -> Trial {
   var sections = List<RoundedSection>()
   for attempt in take attempts { sections.push(attempt else panic("none overflowed")) }
 
-  verdict = judge_loop(sections.map(section => section.rounded.controller), given.plant, required)
+  verdict = judge_loop(sections.map(section => section.rounded.words), given.plant, required)
   Trial { width, outcome: :tested(sections, verdict) }
 }
 

@@ -66,24 +66,24 @@ proof fn quotient_is_short(whole: Int, divisor: Int, a: Int, b: Int, bits: Int) 
   big.power_of_two_is_monotonic(bit_size(a) + bit_size(b), bits + bit_size(divisor) - 1)
 }
 
-proof fn low_bits_are_the_quotient(ratio: Ratio, operand: Integer, most_bits: Int) {
-  spec (factor, divisor) = (ratio.factor.magnitude.value(), ratio.divisor.value())
+proof fn low_bits_are_the_quotient(multiplier: Multiplier, operand: Integer, most_bits: Int) {
+  spec (factor, divisor) = (multiplier.factor.magnitude.value(), multiplier.divisor.value())
   spec x = operand.magnitude.value()
-  spec found = ratio.residue.value() * x % power(2, most_bits + check_bits)
+  spec found = multiplier.residue.value() * x % power(2, most_bits + check_bits)
 
-  require divides(divisor, ratio.factor.value() * operand.value())
-  require max(bit_size(x) + ratio.growth, 0) <= most_bits <= ratio.precision - check_bits
+  require divides(divisor, multiplier.factor.value() * operand.value())
+  require max(bit_size(x) + multiplier.growth, 0) <= most_bits <= multiplier.precision - check_bits
 
   claim found * divisor == factor * x and bit_size(found) <= most_bits
 
-  signed = quotient(ratio.factor.value() * operand.value(), divisor)
-  whole = if ratio.factor.negative == operand.negative { signed } else { -signed }
+  signed = quotient(multiplier.factor.value() * operand.value(), divisor)
+  whole = if multiplier.factor.negative == operand.negative { signed } else { -signed }
   quotient_is_short(whole, divisor, factor, x, most_bits)
   big.bit_size_at_most(whole, most_bits)
 
   bits = most_bits + check_bits
-  (residue, modulus) = (ratio.residue.value(), power(2, bits))
-  fewer_bits_divide(residue * divisor - factor, ratio.precision, bits)
+  (residue, modulus) = (multiplier.residue.value(), power(2, bits))
+  fewer_bits_divide(residue * divisor - factor, multiplier.precision, bits)
   divisibility.odd_and_twos_are_coprime(
     divisor,
     residue * x - whole,
