@@ -1,4 +1,4 @@
-import ./helpers { integers }
+import ./helpers { integers, plant_of, refusal }
 
 test "comments, commas, line breaks and either order" {
   design =
@@ -6,11 +6,6 @@ test "comments, commas, line breaks and either order" {
   expect design.controller.map(section => section.exact)
     == [Transfer { numerator: integers([15, -12]), denominator: integers([10, -10]) }]
   expect design.plant == Transfer { numerator: integers([0, 1]), denominator: integers([10, -9]) }
-}
-
-fn refusal(text: Str) -> Text {
-  _ = parse(text) catch e { return "{e.line}:{e.column}: {e.message}" }
-  "accepted"
 }
 
 test refusal {
@@ -26,21 +21,8 @@ test refusal {
   "plant = [1]/[1 - 0.9]"            => "1:16: expected a number, such as -0.25 or 1.5e-3"
   "plant = [1]/[1 −0.9]"             => "1:16: expected a number, such as -0.25 or 1.5e-3"
   "plant = [1e99999]/[1]"            => "1:10: an exponent can have at most four digits"
-  "plant = [1]/[1 -0,9]"             => "1:16: `-0,9` is ambiguous: write `-0.9` or `-0, 9`"
-  "plant = [1]/[1, -0,9]"            => "1:17: `-0,9` is ambiguous: write `-0.9` or `-0, 9`"
-  "plant = [1]/[1,0]"                => "1:14: `1,0` is ambiguous: write `1.0` or `1, 0`"
-  "plant = [1]/[1 1,200.5]"          => "1:16: `1,200.5` is ambiguous: write `1200.5` or `1, 200.5`"
-  "plant = [1]/[1,200]"              => "1:14: `1,200` is ambiguous: write `1200`, `1.200` or `1, 200`"
-  "plant = [1]/[1,000,000]"          => "1:14: `1,000,000` is ambiguous: write `1000000` or `1, 000, 000`"
-  "plant = [1]/[1 1,20.5]"           => "1:18: put commas between all of a list's numbers, or between none"
   "plant = [1]/[0 0]"                => "1:9: the denominator is zero"
   "plant = [1 0]/[1]"                => "1:9: the numerator's degree is above the denominator's, so it isn't causal"
-}
-
-test "a comma that can't be a decimal one needs no space" {
-  list = each("1,0,0", "1,-1", "1,0.5", "1.5,2", "1e3,5", "1,-1.8,0.81,0,0", "0,5,0,25")
-  expect parse("# 0,5\ncontroller = [1] / [{list}] plant = [1] / [1]")
-    == parse("controller = [1] / [{list.replace(",", " ")}] plant = [1] / [1]")
 }
 
 // A loop that stops making progress would run into the time limit.
@@ -88,69 +70,6 @@ test "each coefficient keeps its place" (first: Terms, second: Terms) {
   }
 }
 
-data Spelling { is_negative: Bool, whole: u8, fraction: u8?, exponent: i8? }
-type Spellings = List<Spelling> where 1 <= it.size <= 4
-
-fn Spelling.with_mark(self, mark: Str) -> Text {
-  var text = if @is_negative { "-{@whole}" } else { "{@whole}" }
-  if @fraction is some(digits) { text.add("{mark}{digits}") }
-  if @exponent is some(power) { text.add("e{power}") }
-  text
-}
-
-test "numbers that are spaced apart are read as they were meant, or refused" (terms: Spellings) {
-  (mark, separator) = (each(".", ","), each(" ", ", ", " ,", " , ", ",\n", ",# note\n"))
-  list = terms.map(term => term.with_mark(mark)).join(separator)
-  text = "controller = [1] / [1] plant = [{list}] / [1 0 0 0 0 0 0 0]"
-  if mark == "," and terms.any(term => term.fraction is not none) {
-    expect refusal(text) != "accepted"
-    return
-  }
-
-  meant = terms.map(term => number.parse(term.with_mark(".")))
-  delay = "1 0 0 0 0 0 0 0".words().map(word => number.parse(word))
-  expect parse(text).plant == Transfer.from_decimals(meant, delay)
-}
-
-type Thousands = Int where 1000 <= it
-
-test "a number with thousands separators is refused, and shown as it was meant" (
-  whole: Thousands,
-  fraction: u16?,
-  exponent: i8?,
-) {
-  sign = each("", "+", "-")
-  (before, after) = each(("", ""), ("1 ", " 2"), ("1, ", ", 2"), ("1 ,", " ,2"), ("", ",# note\n2"))
-  var ending = ""
-  if fraction is some(digits) { ending.add(".{digits}") }
-  if exponent is some(power) { ending.add("e{power}") }
-
-  written = "{sign}{whole.with_commas()}{ending}"
-  message = refusal("plant = [1] / [{before}{written}{after}] controller = [1] / [1]")
-  expect message.starts_with("1:{16 + before.size}: `{written}` is ambiguous")
-  expect message.contains("`{sign}{whole}{ending}`")
-  expect message.contains("`{written.replace(",", ", ")}`")
-}
-
-// Whether its whole part is what printing some integer with thousands separators gives.
-fn is_printed_with_commas(run: Str) -> Bool {
-  whole = run.trim_prefix("-").trim_prefix("+").lower_ascii().cut('e').0.cut('.').0
-  some(value) = whole.replace(",", "").to_int() else return false
-  value.with_commas() == whole and whole.count(",") == run.count(",")
-}
-
-test "three numbers that commas join are a list, unless they could be one number" {
-  first = each("0", "1", "-12", "+123", "012", "1234", "1.5", "1e2")
-  second = each("20", "200", "000", "2000", "-20", "2.5", "200.5", "2e1")
-  third = each("30", "300", "3000", "+30", ".30", "300.", "300.5", "30.5", "300E-2", "3e2")
-  run = "{first},{second},{third}"
-  if is_printed_with_commas(run) {
-    expect refusal("plant = [1] / [{run}]").starts_with("1:16: `{run}` is ambiguous")
-  } else {
-    expect plant_of("[1] / [{run}]") == plant_of("[1] / [{first} {second} {third}]")
-  }
-}
-
 table Ending | text: Str {
   lf         | "\n"
   cr_lf      | "\r\n"
@@ -176,8 +95,6 @@ test "each line is read and counted, however it ends" (ends: [LineEnd; 7]) {
   expect parse(text) == parse(lines.join(" "))
   expect refusal(text + "sensor") == "8:1: expected `controller` or `plant`"
 }
-
-fn plant_of(text: Str) -> Transfer { parse("controller = [1] / [1] plant = {text}").plant }
 
 test "the plant's factors are multiplied out, and nothing cancels" {
   expect plant_of("[1 -0.5] / [1] * # and then\n [0.1] / [1 -1.8 0.81]")
@@ -290,11 +207,4 @@ test "a product that's split under a second name is blamed for that" {
   between = each("", if name == "plant" { "controller = [1]/[1]" } else { "plant = [1]/[1]" })
   expect refusal("{ratios[..cut].join(" * ")} {between}\n{name} = {ratios[cut..].join(" * ")}")
     == "2:1: the {name} is given twice"
-}
-
-test "a list is blamed for its commas only if its numbers are separated in two ways" {
-  (first, second) = (each(" ", ", "), each(" ", ", "))
-  after = each("3]", "]", "; 3]", "/ [3]", "* [3]/[1]", "\ncontroller = [1]/[1]")
-  expect refusal("plant = [1]/[1{first}2{second}{after}").contains("put commas")
-    == (first != second and after == "3]")
 }

@@ -1,7 +1,22 @@
-// Polynomials whose roots are known because they're built from them.
+// What the tests of several modules share.
 import big { Integer }
+import ./design
+import ./transfer { Transfer }
 
 pub fn integers(values: [Int]) -> List<Integer> { values.map(n => Integer.from_int(n)) }
+
+// ---- Reading a loop's file ----
+
+pub fn refusal(text: Str) -> Text {
+  _ = design.parse(text) catch e { return "{e.line}:{e.column}: {e.message}" }
+  "accepted"
+}
+
+pub fn plant_of(text: Str) -> Transfer {
+  design.parse("controller = [1] / [1] plant = {text}").plant
+}
+
+// ---- Polynomials whose roots are known because they're built from them ----
 
 pub type Small = Int where -12 <= it <= 12
 pub type Scale = Int where 1 <= it <= 12
