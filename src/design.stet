@@ -16,131 +16,98 @@ pub data Design { controller: List<Section>, plant: Transfer }
 // A section with no fixed width is rounded at each width that's tried.
 pub data Section { exact: Transfer, fixed_width: Width? }
 
-// The controller or the plant, as it's written.
-type Product = sections(List<Section>) | factors(List<Ratio>)
+// What a statement gives. Each is given once, as a product of ratios.
+type Name = controller | plant
 
+// The statements that have been read. Each ratio is sound, but no product has been judged.
+type Draft {
+  starts: Map<Name, Size> = Map(),  // The offset of each one's first ratio, in the file's order.
+  sections: List<Section> = [],
+  factors: List<Ratio> = [],
+}
+
+// A section or a factor, before it's judged.
+type WrittenRatio { numerator: List<Number>, denominator: List<Number>, fixed_width: Width? }
+
+const expected_name = "expected `controller` or `plant`"
+
+// Of several faults, the one that's blamed is the first that these three steps come to.
 pub fn parse(text: Str) -> Design {
   // The scanner only ends a comment, or counts a line, at an LF.
   source = text.trim_prefix("\u{feff}").replace("\r\n", "\n").replace("\r", "\n")
   var scanner = scan.new(source, scan.Comments { line: "#" })
+
+  // 1. Ambiguous commas, anywhere in the file.
   commas.refuse_ambiguous(scanner)
 
-  // A slip can cut a product short, so none is judged as a whole until they've all been read.
-  var controller: List<Section>? = none, plant: Transfer? = none
-  for (start, product) in take parse_products(edit scanner) {
-    match take product {
-      :sections(sections) => {
-        if sections.all(section => section.fixed_width is not none) {
-          fail scanner.error_at(
-            start,
-            "every section's width is fixed, which leaves no width to try",
-          )
-        }
+  // 2. Slips, and faults in one ratio, in the file's order.
+  var draft = Draft {}
+  while scanner.skip_to_token() is not none { parse_statement(edit scanner, edit draft) }
 
-        controller = sections
+  // 3. Faults in a whole product, which wait until now because a slip can cut a product short.
+  draft.into_design(scanner)
+}
+
+// Judges the products in the file's order, and then refuses a file that lacks one.
+fn Draft.into_design(take self, scanner: Scanner) -> Design {
+  var multiplied_out: Transfer? = none
+  for name, start in @starts {
+    match name {
+      :controller => if @sections.all(section => section.fixed_width is not none) {
+        fail scanner.error_at(start, "every section's width is fixed, which leaves no width to try")
       }
-      :factors(factors) => plant = Transfer.from_factors(factors) catch problem {
+      :plant => multiplied_out = Transfer.from_factors(@factors) catch problem {
         fail scanner.error_at(start, problem.message)
       }
     }
   }
 
-  Design {
-    controller: controller else fail scanner.error("the controller is missing"),
-    plant: plant else fail scanner.error("the plant is missing"),
+  if @sections.is_empty() { fail scanner.error("the controller is missing") }
+  plant = multiplied_out else fail scanner.error("the plant is missing")
+  Design { controller: @sections, plant }
+}
+
+// Judges the ratio by itself. A section has to be causal, but a factor of the plant needn't be.
+fn Draft.add(edit self, name: Name, written: WrittenRatio) {
+  match name {
+    :controller => {
+      exact = Transfer.from_decimals(written.numerator, written.denominator)
+      @sections.push(Section { exact, fixed_width: written.fixed_width })
+    }
+    :plant => @factors.push(Ratio.from_decimals(written.numerator, written.denominator))
   }
 }
 
-// Returns each product with the offset of its first ratio, in the file's order.
-fn parse_products(edit scanner: Scanner) -> List<(Size, Product)> {
-  var products = List<(Size, Product)>(), names = Set<Text>()
-  while scanner.skip_to_token() is not none {
-    name_start = scanner.offset()
-    name = parse_name(edit scanner)
-    if names.has(name) {
-      fail scanner.error_at(name_start, "the {name} is given twice")
-    }
+fn parse_statement(edit scanner: Scanner, edit draft: Draft) {
+  name_start = tokens.next_start(edit scanner)
+  name = Name.from_name(scanner.eat_word(word_characters))
+    else fail scanner.error_at(name_start, expected_name)
+  if draft.starts.has(name) {
+    fail scanner.error_at(name_start, "the {name.name} is given twice")
+  }
 
-    names.add(name)
-    scanner.expect_token("=")
+  scanner.expect_token("=")
 
+  draft.starts[name] = tokens.next_start(edit scanner)
+  loop {
     start = tokens.next_start(edit scanner)
-    product = if name == "controller" {
-      parse_controller(edit scanner)
-    } else {
-      parse_plant(edit scanner)
-    }
+    written = parse_written_ratio(edit scanner, name)
 
-    products.push((start, product))
-  }
-
-  products
-}
-
-fn parse_name(edit scanner: Scanner) -> Text {
-  start = tokens.next_start(edit scanner)
-  name = scanner.eat_word(word_characters)
-  if name != "controller" and name != "plant" {
-    fail scanner.error_at(start, "expected `controller` or `plant`")
-  }
-
-  name
-}
-
-fn parse_controller(edit scanner: Scanner) -> Product {
-  var sections: List<Section> = [parse_section(edit scanner)]
-  while eat_times(edit scanner) { sections.push(parse_section(edit scanner)) }
-  :sections(sections)
-}
-
-fn parse_section(edit scanner: Scanner) -> Section {
-  start = tokens.next_start(edit scanner)
-  (numerator, denominator) = parse_ratio(edit scanner)
-  fixed_width = parse_fixed_width(edit scanner)
-  if scanner.skip_to_token() == '@' { fail scanner.error("the section already has a width") }
-  refuse_slip_after_ratio(scanner)
-
-  exact = Transfer.from_decimals(numerator, denominator) catch problem {
-    fail scanner.error_at(start, problem.message)
-  }
-
-  Section { exact, fixed_width }
-}
-
-fn parse_fixed_width(edit scanner: Scanner) -> Width? {
-  start = tokens.next_start(edit scanner)
-  if not scanner.eat_token("@") { return none }
-  widths.parse_width(scanner.eat_word(word_characters))
-    else fail scanner.error_at(start, "expected a width after `@`, a whole number from 2 to 65535")
-}
-
-fn parse_plant(edit scanner: Scanner) -> Product {
-  var factors: List<Ratio> = [parse_factor(edit scanner)]
-  while eat_times(edit scanner) { factors.push(parse_factor(edit scanner)) }
-  :factors(factors)
-}
-
-fn parse_factor(edit scanner: Scanner) -> Ratio {
-  start = tokens.next_start(edit scanner)
-  (numerator, denominator) = parse_ratio(edit scanner)
-  if scanner.skip_to_token() == '@' {
-    fail scanner.error("the plant isn't rounded, so it can't have a width")
-  }
-
-  refuse_slip_after_ratio(scanner)
-
-  Ratio.from_decimals(numerator, denominator) catch problem {
-    fail scanner.error_at(start, problem.message)
+    // Something stray could be meant as more of the ratio, so it's blamed before the ratio is.
+    refuse_stray_token(edit scanner)
+    draft.add(name, written) catch problem { fail scanner.error_at(start, problem.message) }
+    if not eat_times(edit scanner) { return }
   }
 }
 
-// Only a `*`, a name or the end of the file may follow. Anything else could be meant as more of the
-// ratio, so this comes before the ratio is judged.
-fn refuse_slip_after_ratio(take scanner: Scanner) {
+// Only a `*`, a name or the end of the file may follow a ratio. Whichever does is left to be read.
+fn refuse_stray_token(edit scanner: Scanner) {
   match scanner.skip_to_token() {
     none | some('*') => {}
     some('[') => fail scanner.error("a `*` is missing before this `[`")
-    else => _ = parse_name(edit scanner)
+    else => if Name.from_name(tokens.peek_word(scanner)) is none {
+      fail scanner.error(expected_name)
+    }
   }
 }
 
@@ -152,10 +119,24 @@ fn eat_times(edit scanner: Scanner) -> Bool {
   true
 }
 
-fn parse_ratio(edit scanner: Scanner) -> (List<Number>, List<Number>) {
+fn parse_written_ratio(edit scanner: Scanner, name: Name) -> WrittenRatio {
   numerator = parse_polynomial(edit scanner)
   scanner.expect_token("/")
-  (numerator, parse_polynomial(edit scanner))
+  denominator = parse_polynomial(edit scanner)
+  WrittenRatio { numerator, denominator, fixed_width: parse_fixed_width(edit scanner, name) }
+}
+
+fn parse_fixed_width(edit scanner: Scanner, name: Name) -> Width? {
+  start = tokens.next_start(edit scanner)
+  if not scanner.eat_token("@") { return none }
+  if name is :plant {
+    fail scanner.error_at(start, "the plant isn't rounded, so it can't have a width")
+  }
+
+  width = widths.parse_width(scanner.eat_word(word_characters))
+    else fail scanner.error_at(start, "expected a width after `@`, a whole number from 2 to 65535")
+  if scanner.skip_to_token() == '@' { fail scanner.error("the section already has a width") }
+  width
 }
 
 fn parse_polynomial(edit scanner: Scanner) -> List<Number> {

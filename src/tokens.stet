@@ -10,3 +10,6 @@ pub fn next_start(edit scanner: Scanner) -> Size {
   _ = scanner.skip_to_token()
   scanner.offset()
 }
+
+// Returns the word that starts at the scanner's position, if any, and leaves it to be read.
+pub fn peek_word(scanner: Scanner) -> Str { scanner.rest[..scanner.rest.skip(0, word_characters)] }
