@@ -5,7 +5,7 @@ import ./design { Design, Section }
 import ./divisibility
 import ./fixed_point { Width, is_nearest }
 import ./number { Number, power_of_ten }
-import ./sweep { RoundedSection, Trial, has_shift }
+import ./sweep { RoundedSection, Trial }
 import ./transfer { Transfer }
 
 pub data DecimalSection { numerator: List<Number>, denominator: List<Number>, fixed_width: Width? }
@@ -33,12 +33,12 @@ pub fn of_trial(trial: Trial, plant: Transfer, required: Required) -> List<Decim
   // It's never another loop's controller: it has the trial's verdict and bound, or its very values.
   claim if trial.outcome is :tested(sections, verdict) and result is some(shown) {
     judge_pasted(shown, plant, required) == verdict
-      or every i, section in sections { not has_shift(section) or is_exact(shown[i], section) }
+      or every i, section in sections { is_exact(shown[i], section) }
   }
 
   // A coefficient is 0 only if its integer is.
   claim if trial.outcome is :tested(sections, _) and result is some(shown) {
-    every i, section in sections { not has_shift(section) or has_same_zeros(shown[i], section) }
+    every i, section in sections { has_same_zeros(shown[i], section) }
   }
 
   :tested(sections, verdict) = trial.outcome else return none
@@ -88,7 +88,7 @@ fn pasted(section: DecimalSection) -> Section {
 
 fn divide_section(section: RoundedSection, places: Size) -> DecimalSection {
   claim is_divided(result, section, places)
-  claim if has_shift(section) and places == section.rounded.fraction_bits {
+  claim if places == section.rounded.fraction_bits {
     is_exact(result, section) and has_same_zeros(result, section)
   }
 

@@ -1,5 +1,4 @@
 import ./helpers { integers }
-import ./fixed_point { Rounded }
 import ./transfer { Transfer }
 
 fn eight_places(word: Int, lead: Int) -> Text {
@@ -31,9 +30,10 @@ test "a tiny quotient has no exponent, and is never -0" {
 
 test "a section keeps its leading zeros and its fixed width" {
   words = Transfer { numerator: integers([0, 38, 0]), denominator: integers([128, -64, 0]) }
-  section = RoundedSection { rounded: Rounded { fraction_bits: 7, words }, fixed_width: 8 }
+  rounded = fixed_point.round(words, 8) else panic("they fit")
+  expect rounded.fraction_bits == 7 and rounded.words == words
 
-  shown = divide_section(section, 8)
+  shown = divide_section(RoundedSection { rounded, fixed_width: 8 }, 8)
   expect "{shown.numerator} / {shown.denominator}" == "[0, 0.296875, 0] / [1, -0.5, 0]"
   expect shown.fixed_width == 8
 }

@@ -7,15 +7,13 @@ pub type Width = Int where 2 <= it <= 65_535
 
 // Each coefficient is the designed one times 2^fraction_bits, once the denominator has been made to
 // start with 1. So it now starts with 2^fraction_bits, which is a shift and needs no word.
-pub data Rounded { fraction_bits: Size, words: Transfer }
+pub type Rounded { pub readonly fraction_bits: Size, pub readonly words: Transfer }
+  claim @words.denominator[0].value() == big.power(2, @fraction_bits)
 
 // Uses as many fraction bits as the largest coefficient leaves, up to all but the sign. Returns
 // none if a coefficient overflows even with no fraction.
 pub fn round(section: Transfer, width: Width) -> Rounded? {
-  claim if result is some(rounded) {
-    rounded.fraction_bits < width
-      and rounded.words.denominator[0].value() == big.power(2, rounded.fraction_bits)
-  }
+  claim if result is some(rounded) { rounded.fraction_bits < width }
 
   // No stored coefficient overflows its word.
   claim if result is some(rounded) {

@@ -1,6 +1,5 @@
 // Tries each width by itself. A wider word can put a pole outside that a narrower one left inside,
 // so no width's verdict says anything about another's.
-import big
 import parallel
 import ./decay { Required, Verdict }
 import ./design { Design, Section }
@@ -9,10 +8,6 @@ import ./polynomial { Point, is_root, values }
 import ./transfer { Transfer }
 
 pub data RoundedSection { rounded: Rounded, fixed_width: Width? }
-
-pub spec fn has_shift(section: RoundedSection) -> Bool {
-  section.rounded.words.denominator[0].value() == big.power(2, section.rounded.fraction_bits)
-}
 
 // Both cases have an item for each section, in order. One that overflows has no fraction bits.
 pub type Outcome =
@@ -33,11 +28,6 @@ pub fn Trial.fraction_bits(self) -> List<Size?> {
 pub fn try_widths(given: Design, widths: [Width], required: Required) -> List<Trial> {
   claim result.size == widths.size
   claim every i, width in widths { result[i] == try_width(given, width, required) }
-  claim every trial in result {
-    if trial.outcome is :tested(sections, _) {
-      every section in sections { has_shift(section) }
-    }
-  }
 
   parallel.map(widths, width => try_width(given, width, required))
 }
