@@ -5,7 +5,7 @@ import ./design { Design, Section }
 import ./divisibility
 import ./fixed_point { Width, is_nearest }
 import ./number { Number, power_of_ten }
-import ./sweep { RoundedSection, Trial }
+import ./sweep { Best, RoundedSection }
 import ./transfer { Transfer }
 
 pub data DecimalSection { numerator: List<Number>, denominator: List<Number>, fixed_width: Width? }
@@ -15,33 +15,26 @@ const short_places = 8
 // Eight places can describe another loop than the one that was tested, even an unstable one. So
 // they're only used if that loop has the trial's verdict and bound, and has lost no coefficient.
 // Otherwise every number is exact.
-pub fn of_trial(trial: Trial, plant: Transfer, required: Required) -> List<DecimalSection>? {
-  claim (result is none) == (trial.outcome is :overflows(_))
-  claim if trial.outcome is :tested(sections, verdict) and result is some(shown) {
-    rounded = sections.map(section => divide_section(section, 8))
-    keeps_terms = every i, section in sections { has_same_zeros(rounded[i], section) }
-    shown.size == sections.size
-      and if keeps_terms and judge_pasted(rounded, plant, required) == verdict {
-        shown == rounded and every i, section in sections { is_divided(shown[i], section, 8) }
-      } else {
-        every i, section in sections {
-          is_divided(shown[i], section, section.rounded.fraction_bits)
-        }
+pub fn of_best(best: Best, plant: Transfer, required: Required) -> List<DecimalSection> {
+  spec rounded = best.sections.map(section => divide_section(section, 8))
+  spec keeps_terms = every i, section in best.sections { has_same_zeros(rounded[i], section) }
+  claim result.size == best.sections.size
+    and if keeps_terms and judge_pasted(rounded, plant, required) == best.verdict {
+      result == rounded and every i, section in best.sections { is_divided(result[i], section, 8) }
+    } else {
+      every i, section in best.sections {
+        is_divided(result[i], section, section.rounded.fraction_bits)
       }
-  }
+    }
 
   // It's never another loop's controller: it has the trial's verdict and bound, or its very values.
-  claim if trial.outcome is :tested(sections, verdict) and result is some(shown) {
-    judge_pasted(shown, plant, required) == verdict
-      or every i, section in sections { is_exact(shown[i], section) }
-  }
+  claim judge_pasted(result, plant, required) == best.verdict
+    or every i, section in best.sections { is_exact(result[i], section) }
 
   // A coefficient is 0 only if its integer is.
-  claim if trial.outcome is :tested(sections, _) and result is some(shown) {
-    every i, section in sections { has_same_zeros(shown[i], section) }
-  }
+  claim every i, section in best.sections { has_same_zeros(result[i], section) }
 
-  :tested(sections, verdict) = trial.outcome else return none
+  Best { sections, verdict, .. } = best
   short = sections.map(section => divide_section(section, short_places))
   if keeps_every_term(short, sections) and judge_pasted(short, plant, required) == verdict {
     return short

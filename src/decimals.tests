@@ -42,7 +42,7 @@ test "a section keeps its leading zeros and its fixed width" {
 fn numerators(source: Str, width: Width, required: Required = decay.stability) -> Text {
   given = design.parse(source)
   best = sweep.recommend(sweep.try_widths(given, [width], required)) else panic("it passes")
-  shown = of_trial(best, given.plant, required) else panic("it was tested")
+  shown = of_best(best, given.plant, required)
   "{shown.map(section => section.numerator)}"
 }
 

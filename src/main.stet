@@ -8,7 +8,7 @@ import ./decay { Required }
 import ./decimals
 import ./design { Design }
 import ./fixed_point { Width }
-import ./report
+import ./report { Recommendation }
 import ./sweep
 import ./transfer
 import ./widths { Widths }
@@ -73,16 +73,13 @@ fn answer(given: Design, tried: [Width], required: Required, wants_decimals: Boo
   spec all_trials = sweep.try_widths(given, tried, required)
   spec designed = transfer.cascade(given.controller.map(section => section.exact))
   spec exact = decay.judge(transfer.characteristic(designed, given.plant), required)
-  spec narrowest = sweep.recommend(all_trials)
-  spec divided = if wants_decimals and narrowest is some(trial) {
-    decimals.of_trial(trial, given.plant, required)
-  } else {
-    none
-  }
+  spec expected = sweep.recommend(all_trials).map(best => Recommendation {
+    best,
+    in_decimals: if wants_decimals { decimals.of_best(best, given.plant, required) } else { none },
+  })
 
   claim if succeeds {
-    io.printed() is some(text)
-      and report.is_report(text, required, exact, all_trials, narrowest, divided)
+    io.printed() is some(text) and report.is_report(text, required, exact, all_trials, expected)
   }
 
   claim if succeeds {
@@ -90,19 +87,17 @@ fn answer(given: Design, tried: [Width], required: Required, wants_decimals: Boo
   }
 
   // No coefficient that was tested is missing from the decimals.
-  claim if narrowest?.outcome is some(:tested(sections, _)) and divided is some(shown) {
-    every i, section in sections { decimals.has_same_zeros(shown[i], section) }
+  claim if expected is some(Recommendation { best, in_decimals: some(shown) }) {
+    every i, section in best.sections { decimals.has_same_zeros(shown[i], section) }
   }
 
   unrounded = sweep.judge_unrounded(given, required)
   trials = sweep.try_widths(given, tried, required)
-  best = sweep.recommend(trials)
-  in_decimals = if wants_decimals and best is some(trial) {
-    decimals.of_trial(trial, given.plant, required)
-  } else {
-    none
-  }
+  recommended = sweep.recommend(trials).map(best => Recommendation {
+    best,
+    in_decimals: if wants_decimals { decimals.of_best(best, given.plant, required) } else { none },
+  })
 
-  io.write_stdout(report.render(required, unrounded, trials, best, in_decimals))
-  if best is none { 1 } else { 0 }
+  io.write_stdout(report.render(required, unrounded, trials, recommended))
+  if recommended is none { 1 } else { 0 }
 }

@@ -4,25 +4,26 @@ import ./decay { Required, Verdict }
 import ./decimals { DecimalSection }
 import ./fixed_point { Width }
 import ./number { Number, written }
-import ./sweep { RoundedSection, Trial }
+import ./sweep { Best, RoundedSection, Trial }
 import ./widths { Widths }
 
 // The last line has the best trial's integers, unless it's also given in decimals.
+pub data Recommendation { best: Best, in_decimals: List<DecimalSection>? }
+
 pub fn render(
   required: Required,
   unrounded: Verdict,
   trials: [Trial],
-  best: Trial?,
-  in_decimals: List<DecimalSection>?,
+  recommended: Recommendation?,
 ) -> Text {
-  claim is_report(result, required, unrounded, trials, best, in_decimals)
+  claim is_report(result, required, unrounded, trials, recommended)
 
   out = verdict_table(required, unrounded, trials)
-  some(Trial { width, outcome: :tested(sections, _) }) =
-    best else return out + "\nNo tested width passes.\n"
+  some(Recommendation { best, in_decimals }) =
+    recommended else return out + "\nNo tested width passes.\n"
 
   passing = Widths { list: trials.filter(trial => trial.passes()).map(trial => trial.width) }
-  out + "\nPassing widths: {passing}\n" + recommendation(width, sections, in_decimals)
+  out + "\nPassing widths: {passing}\n" + recommendation(best.width, best.sections, in_decimals)
 }
 
 fn verdict_table(required: Required, unrounded: Verdict, trials: [Trial]) -> Text {
@@ -72,7 +73,7 @@ fn recommendation(
 ) -> Text {
   claim result == recommendation_text(width, sections) + last_line(sections, in_decimals)
 
-  entry = fractions(sections.map(section => some(section.rounded.fraction_bits)))
+  entry = fractions(sweep.fraction_bits_of(sections))
   noun = if entry == "1" { "bit" } else { "bits" }
   fraction = "{entry} fraction {noun}"
 
@@ -152,19 +153,18 @@ pub spec fn is_report(
   required: Required,
   unrounded: Verdict,
   trials: [Trial],
-  best: Trial?,
-  in_decimals: List<DecimalSection>?,
+  recommended: Recommendation?,
 ) -> Bool {
   start = table_text(required, unrounded, trials, column_size(trials))
-  if best is some(Trial { width, outcome: :tested(sections, _) }) {
+  if recommended is some(Recommendation { best, in_decimals }) {
     passed = trials.filter(trial => trial.outcome is :tested(_, :passes(_)))
     text
       == start
         + "\nPassing widths: "
         + Widths { list: passed.map(trial => trial.width) }.text()
         + "\n"
-        + recommendation_text(width, sections)
-        + last_line(sections, in_decimals)
+        + recommendation_text(best.width, best.sections)
+        + last_line(best.sections, in_decimals)
   } else {
     text == start + "\nNo tested width passes.\n"
   }

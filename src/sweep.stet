@@ -21,9 +21,16 @@ pub fn Trial.passes(self) -> Bool { @outcome is :tested(_, :passes(_)) }
 pub fn Trial.fraction_bits(self) -> List<Size?> {
   match @outcome {
     :overflows(fraction_bits) => fraction_bits
-    :tested(sections, _) => sections.map(section => some(section.rounded.fraction_bits))
+    :tested(sections, _) => fraction_bits_of(sections)
   }
 }
+
+pub fn fraction_bits_of(sections: [RoundedSection]) -> List<Size?> {
+  sections.map(section => some(section.rounded.fraction_bits))
+}
+
+// The trial that's recommended. It passed, so none of its sections overflowed.
+pub data Best { width: Width, sections: List<RoundedSection>, verdict: Verdict }
 
 pub fn try_widths(given: Design, widths: [Width], required: Required) -> List<Trial> {
   claim result.size == widths.size
@@ -108,13 +115,17 @@ spec fn cancels(first: Transfer, second: Transfer, z: Point) -> Bool {
 }
 
 // Returns the narrowest trial that passes.
-pub fn recommend(trials: [Trial]) -> Trial? {
+pub fn recommend(trials: [Trial]) -> Best? {
   claim (result is none) == every trial in trials { trial.outcome is not :tested(_, :passes(_)) }
-  claim if result is some(chosen) {
-    trials.has(chosen) and chosen.outcome is :tested(_, :passes(_)) and every trial in trials {
-      if trial.outcome is :tested(_, :passes(_)) { chosen.width <= trial.width }
-    }
+  claim if result is some(Best { width, sections, verdict }) {
+    trials.has(Trial { width, outcome: :tested(sections, verdict) })
+      and verdict is :passes(_)
+      and every trial in trials {
+        if trial.outcome is :tested(_, :passes(_)) { width <= trial.width }
+      }
   }
 
-  trials.filter(trial => trial.passes()).min_by(trial => trial.width)
+  narrowest = try trials.filter(trial => trial.passes()).min_by(trial => trial.width)
+  :tested(sections, verdict) = narrowest.outcome else panic("a trial that passes was tested")
+  Best { width: narrowest.width, sections, verdict }
 }

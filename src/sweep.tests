@@ -1,6 +1,6 @@
 import random
 import ./number
-import ./report
+import ./report { Recommendation }
 
 // The loop's only pole is 1.3 - gain, and the gain is 0.3 give or take the rounding. So the loop is
 // stable at just the widths that round 0.3 up.
@@ -103,9 +103,10 @@ test "the last line, pasted back, has its width's verdict" (
 ) {
   (sections, factors) = parts_of(controller, plant)
   trial = try_width(joined(sections, factors), width, decay.stability)
-  if not trial.passes() { return }
+  best = recommend([trial]) else return
 
-  text = report.render(decay.stability, :not_stable, [trial], trial, none)
+  text =
+    report.render(decay.stability, :not_stable, [trial], Recommendation { best, in_decimals: none })
   last_line = text.lines().last() else panic("there's a report")
   pasted = design.parse("{last_line}\nplant = {factors.join(" * ")}")
   expect judge_unrounded(pasted, decay.stability) == verdict_of(trial)
