@@ -16,49 +16,38 @@ const short_places = 8
 // they're only used if that loop has the trial's verdict and bound, and has lost no coefficient.
 // Otherwise every number is exact.
 pub fn of_best(best: Best, plant: Transfer, required: Required) -> List<DecimalSection> {
-  spec rounded = best.sections.map(section => divide_section(section, 8))
-  spec keeps_terms = every i, section in best.sections { has_same_zeros(rounded[i], section) }
-  claim result.size == best.sections.size
-    and if keeps_terms and judge_pasted(rounded, plant, required) == best.verdict {
-      result == rounded and every i, section in best.sections { is_divided(result[i], section, 8) }
-    } else {
-      every i, section in best.sections {
-        is_divided(result[i], section, section.rounded.fraction_bits)
-      }
-    }
+  claim is_chosen_form(result, best, plant, required)
 
   // It's never another loop's controller: it has the trial's verdict and bound, or its very values.
-  claim judge_pasted(result, plant, required) == best.verdict
-    or every i, section in best.sections { is_exact(result[i], section) }
+  claim judge_pasted(result, plant, required) == best.verdict or all_exact(result, best.sections)
 
-  // A coefficient is 0 only if its integer is.
-  claim every i, section in best.sections { has_same_zeros(result[i], section) }
+  // A coefficient is 0 just if its integer is.
+  claim zeros_match_spec(result, best.sections)
 
-  Best { sections, verdict, .. } = best
-  short = sections.map(section => divide_section(section, short_places))
-  if keeps_every_term(short, sections) and judge_pasted(short, plant, required) == verdict {
+  short = best.sections.map(section => divide_section(section, short_places))
+  if zeros_match(short, best.sections) and judge_pasted(short, plant, required) == best.verdict {
     return short
   }
 
   // a0 is 2^fraction_bits, which divides 10^fraction_bits.
-  sections.map(section => divide_section(section, section.rounded.fraction_bits))
+  best.sections.map(section => divide_section(section, section.rounded.fraction_bits))
 }
 
-fn keeps_every_term(shown: [DecimalSection], sections: [RoundedSection]) -> Bool {
+fn zeros_match(shown: [DecimalSection], sections: [RoundedSection]) -> Bool {
   require shown.size == sections.size
-  claim result == every i, section in sections { has_same_zeros(shown[i], section) }
+  claim result == zeros_match_spec(shown, sections)
 
   for i, section in sections {
     words = section.rounded.words
-    if not zeros_match(shown[i].numerator, words.numerator) { return false }
-    if not zeros_match(shown[i].denominator, words.denominator) { return false }
+    if not list_zeros_match(shown[i].numerator, words.numerator) { return false }
+    if not list_zeros_match(shown[i].denominator, words.denominator) { return false }
   }
 
   true
 }
 
-fn zeros_match(shown: [Number], words: [Integer]) -> Bool {
-  claim result == are_zero_together(shown, words)
+fn list_zeros_match(shown: [Number], words: [Integer]) -> Bool {
+  claim result == list_zeros_match_spec(shown, words)
 
   shown.map(term => term.digits.is_zero()) == words.map(word => word.is_zero())
 }
@@ -82,7 +71,7 @@ fn pasted(section: DecimalSection) -> Section {
 fn divide_section(section: RoundedSection, places: Size) -> DecimalSection {
   claim is_divided(result, section, places)
   claim if places == section.rounded.fraction_bits {
-    is_exact(result, section) and has_same_zeros(result, section)
+    is_exact(result, section) and section_zeros_match_spec(result, section)
   }
 
   words = section.rounded.words
@@ -108,6 +97,28 @@ fn divide(word: Integer, lead: Integer, places: Size) -> Number {
   shortest
 }
 
+// ---- What the claims mean. None of this runs. ----
+
+// Whether it has eight places if they'll do, and otherwise as many as each section's fraction bits.
+spec fn is_chosen_form(
+  shown: [DecimalSection],
+  best: Best,
+  plant: Transfer,
+  required: Required,
+) -> Bool {
+  short = best.sections.map(section => divide_section(section, 8))
+  will_do =
+    zeros_match_spec(short, best.sections) and judge_pasted(short, plant, required) == best.verdict
+  shown.size == best.sections.size
+    and if will_do {
+      shown == short and every i, section in best.sections { is_divided(shown[i], section, 8) }
+    } else {
+      every i, section in best.sections {
+        is_divided(shown[i], section, section.rounded.fraction_bits)
+      }
+    }
+}
+
 // Whether the section has the same shape, with each integer divided by a0 to this many places.
 spec fn is_divided(shown: DecimalSection, section: RoundedSection, places: Int) -> Bool {
   words = section.rounded.words
@@ -130,6 +141,10 @@ spec fn is_quotient(shown: Number, word: Int, lead: Int, places: Int) -> Bool {
     and (shown.places == 0 or digits % 10 != 0)
 }
 
+spec fn all_exact(shown: [DecimalSection], sections: [RoundedSection]) -> Bool {
+  shown.size == sections.size and every i, section in sections { is_exact(shown[i], section) }
+}
+
 spec fn is_exact(shown: DecimalSection, section: RoundedSection) -> Bool {
   words = section.rounded.words
   lead = words.denominator[0].value()
@@ -146,13 +161,18 @@ spec fn is_exact_quotient(shown: Number, word: Int, lead: Int) -> Bool {
   shown.digits.value() * lead == word * power(10, shown.places)
 }
 
-pub spec fn has_same_zeros(shown: DecimalSection, section: RoundedSection) -> Bool {
-  words = section.rounded.words
-  are_zero_together(shown.numerator, words.numerator)
-    and are_zero_together(shown.denominator, words.denominator)
+spec fn zeros_match_spec(shown: [DecimalSection], sections: [RoundedSection]) -> Bool {
+  shown.size == sections.size
+    and every i, section in sections { section_zeros_match_spec(shown[i], section) }
 }
 
-spec fn are_zero_together(shown: [Number], words: [Integer]) -> Bool {
+spec fn section_zeros_match_spec(shown: DecimalSection, section: RoundedSection) -> Bool {
+  words = section.rounded.words
+  list_zeros_match_spec(shown.numerator, words.numerator)
+    and list_zeros_match_spec(shown.denominator, words.denominator)
+}
+
+spec fn list_zeros_match_spec(shown: [Number], words: [Integer]) -> Bool {
   shown.size == words.size
     and every i, word in words { (shown[i].digits.value() == 0) == (word.value() == 0) }
 }

@@ -86,11 +86,6 @@ fn answer(given: Design, tried: [Width], required: Required, wants_decimals: Boo
     result == if any trial in all_trials { trial.passes() } { 0 } else { 1 }
   }
 
-  // No coefficient that was tested is missing from the decimals.
-  claim if expected is some(Recommendation { best, in_decimals: some(shown) }) {
-    every i, section in best.sections { decimals.has_same_zeros(shown[i], section) }
-  }
-
   unrounded = sweep.judge_unrounded(given, required)
   trials = sweep.try_widths(given, tried, required)
   recommended = sweep.recommend(trials).map(best => Recommendation {
