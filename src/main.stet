@@ -9,8 +9,8 @@ import ./decimals
 import ./design { Design }
 import ./fixed_point { Width }
 import ./report { Recommendation }
-import ./sweep
-import ./transfer
+import ./sweep { Trial }
+import ./transfer { Transfer }
 import ./widths { Widths }
 
 // Decides exactly at which word widths a rounded controller keeps its loop stable.
@@ -88,11 +88,18 @@ fn answer(given: Design, tried: [Width], required: Required, wants_decimals: Boo
 
   unrounded = sweep.judge_unrounded(given, required)
   trials = sweep.try_widths(given, tried, required)
-  recommended = sweep.recommend(trials).map(best => Recommendation {
-    best,
-    in_decimals: if wants_decimals { decimals.of_best(best, given.plant, required) } else { none },
-  })
-
+  recommended = recommend(trials, given.plant, required, wants_decimals)
   io.write_stdout(report.render(required, unrounded, trials, recommended))
   if recommended is none { 1 } else { 0 }
+}
+
+fn recommend(
+  trials: [Trial],
+  plant: Transfer,
+  required: Required,
+  wants_decimals: Bool,
+) -> Recommendation? {
+  best = try sweep.recommend(trials)
+  in_decimals = if wants_decimals { decimals.of_best(best, plant, required) } else { none }
+  Recommendation { best, in_decimals }
 }

@@ -19,11 +19,10 @@ pub fn render(
   claim is_report(result, required, unrounded, trials, recommended)
 
   out = verdict_table(required, unrounded, trials)
-  some(Recommendation { best, in_decimals }) =
-    recommended else return out + "\nNo tested width passes.\n"
+  chosen = recommended else return out + "\nNo tested width passes.\n"
 
   passing = Widths { list: trials.filter(trial => trial.passes()).map(trial => trial.width) }
-  out + "\nPassing widths: {passing}\n" + recommendation(best.width, best.sections, in_decimals)
+  out + "\nPassing widths: {passing}\n" + recommendation(chosen.best) + controller_line(chosen)
 }
 
 fn verdict_table(required: Required, unrounded: Verdict, trials: [Trial]) -> Text {
@@ -66,24 +65,13 @@ fn fractions(sections: [Size?]) -> Text {
   sections.map(section => if section is some(bits) { "{bits}" } else { "-" }).join("/")
 }
 
-fn recommendation(
-  width: Width,
-  sections: [RoundedSection],
-  in_decimals: List<DecimalSection>?,
-) -> Text {
-  claim result == recommendation_text(width, sections) + last_line(sections, in_decimals)
+fn recommendation(best: Best) -> Text {
+  claim result == recommendation_text(best.width, best.sections)
 
-  entry = fractions(sweep.fraction_bits_of(sections))
-  noun = if entry == "1" { "bit" } else { "bits" }
-  fraction = "{entry} fraction {noun}"
-
-  // The last line can be pasted into a loop's file.
-  controller = match in_decimals {
-    some(divided) => divided.map(section => decimal_ratio(section)).join(" * ")
-    none => sections.map(section => ratio(section)).join(" * ")
-  }
-
-  "Recommended: {width} bits, with {fraction}\n{warnings(sections)}controller = {controller}\n"
+  bits = sweep.fraction_bits_of(best.sections)
+  noun = if bits is [some(1)] { "bit" } else { "bits" }
+  fraction = "{fractions(bits)} fraction {noun}"
+  "Recommended: {best.width} bits, with {fraction}\n{warnings(best.sections)}"
 }
 
 fn warnings(sections: [RoundedSection]) -> Text {
@@ -116,34 +104,31 @@ fn row(width: Str, fraction: Str, column: Size, verdict: Str, rate: Str) -> Text
   "{padded.trim_end()}\n"
 }
 
-fn ratio(section: RoundedSection) -> Text {
-  claim result == ratio_text(section)
+// This line can be pasted into a loop's file.
+fn controller_line(chosen: Recommendation) -> Text {
+  claim result == last_line(chosen.best.sections, chosen.in_decimals)
 
-  words = section.rounded.words
-  "{bracketed(words.numerator)} / {bracketed(words.denominator)}{at_width(section.fixed_width)}"
+  ratios = match chosen.in_decimals {
+    some(divided) =>
+      divided.map(section => ratio(section.numerator, section.denominator, section.fixed_width))
+    none => chosen.best.sections.map(section => {
+      words = section.rounded.words
+      ratio(words.numerator, words.denominator, section.fixed_width)
+    })
+  }
+
+  "controller = {ratios.join(" * ")}\n"
 }
 
-fn decimal_ratio(section: DecimalSection) -> Text {
-  claim result == decimal_ratio_text(section)
-
-  "[{spaced(section.numerator)}] / [{spaced(section.denominator)}]{at_width(section.fixed_width)}"
+// Writes one section, whether its terms are integers or decimals.
+fn ratio<T: Shown>(numerator: [T], denominator: [T], fixed_width: Width?) -> Text {
+  fixed = if fixed_width is some(width) { " @ {width}" } else { "" }
+  "{bracketed(numerator)} / {bracketed(denominator)}{fixed}"
 }
 
-fn at_width(fixed_width: Width?) -> Text {
-  if fixed_width is some(width) { " @ {width}" } else { "" }
-}
+fn bracketed<T: Shown>(terms: [T]) -> Text { "[{terms.map(term => "{term}").join(" ")}]" }
 
-fn spaced(numbers: [Number]) -> Text {
-  claim result == listed_decimals(numbers)
-
-  numbers.map(term => "{term}").join(" ")
-}
-
-fn bracketed(words: [Integer]) -> Text {
-  claim result == "[" + listed(words) + "]"
-
-  "[{words.map(word => word.decimal()).join(" ")}]"
-}
+// ---- What the claims mean. None of this runs. ----
 
 // Whether the text is each trial's own verdict and bound, the widths that passed, and the best
 // one's integers or decimals. `Widths.text` is shared with the code, so how that list is
