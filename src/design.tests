@@ -1,4 +1,7 @@
+// The tests of commas are in commas.tests.
 import ./helpers { integers, plant_of, refusal }
+
+// ---- Statements and lines ----
 
 test "comments, commas, line breaks and either order" {
   design =
@@ -8,30 +11,41 @@ test "comments, commas, line breaks and either order" {
   expect design.plant == Transfer { numerator: integers([0, 1]), denominator: integers([10, -9]) }
 }
 
-test refusal {
-  ""                                 => "1:1: the controller is missing"
-  "controller = [1]/[1]"             => "1:21: the plant is missing"
-  "plant = [1]/[1]\nplant = [1]/[2]" => "2:1: the plant is given twice"
-  "sensor = [1]/[1]"                 => "1:1: expected `controller` or `plant`"
-  "plant [1]/[1]"                    => "1:7: expected `=`"
-  "plant = [1] [1]"                  => "1:13: expected `/`"
-  "plant = [1]/[1 2"                 => "1:17: expected `]`"
-  "plant = []/[1]"                   => "1:10: expected a number, such as -0.25 or 1.5e-3"
-  "plant = [1]/[1-0.9]"              => "1:14: expected a number, such as -0.25 or 1.5e-3"
-  "plant = [1]/[1 - 0.9]"            => "1:16: expected a number, such as -0.25 or 1.5e-3"
-  "plant = [1]/[1 −0.9]"             => "1:16: expected a number, such as -0.25 or 1.5e-3"
-  "plant = [1e99999]/[1]"            => "1:10: an exponent can have at most four digits"
-  "plant = [1]/[0 0]"                => "1:9: the denominator is zero"
-  "plant = [1 0]/[1]"                => "1:9: the numerator's degree is above the denominator's, so it isn't causal"
+test "each statement is given once, by its name" {
+  expect refusal("") == "1:1: the controller is missing"
+  expect refusal("controller = [1]/[1]") == "1:21: the plant is missing"
+  expect refusal("plant = [1]/[1]\nplant = [1]/[2]") == "2:1: the plant is given twice"
+  expect refusal("sensor = [1]/[1]") == "1:1: expected `controller` or `plant`"
+  expect refusal("plant [1]/[1]") == "1:7: expected `=`"
 }
 
-// A loop that stops making progress would run into the time limit.
-test "a damaged file is read or refused" (position: u16, new_byte: u8?) {
-  var input = copy "# note\ncontroller = [1.5 -12e-1] / [1 -1]\nplant = [.1] / [1, -0.9]\n".bytes
-  index = Int(position) % input.size
-  if new_byte is some(byte) { input[index] = byte } else { input.truncate(index) }
-  expect not refusal(input.utf8_lossy()).is_empty()
+table Ending | text: Str {
+  lf         | "\n"
+  cr_lf      | "\r\n"
+  cr         | "\r"
 }
+
+data LineEnd { comment: List<u8>?, ending: Ending }
+
+test "each line is read and counted, however it ends" (ends: [LineEnd; 7]) {
+  lines = ["controller = [1.5", "-1.2] /", "[1 -1]", "plant = [0.1] / [1,", "-1.9,", "0.2", "]"]
+  var bytes = List<u8>()
+  for i, line in lines {
+    bytes.extend(line)
+    if ends[i].comment is some(comment) {
+      bytes.push('#')
+      bytes.extend(comment.filter(byte => byte != '\n' and byte != '\r'))
+    }
+
+    bytes.extend(ends[i].ending.text)
+  }
+
+  text = bytes.utf8_lossy()
+  expect parse(text) == parse(lines.join(" "))
+  expect refusal(text + "sensor") == "8:1: expected `controller` or `plant`"
+}
+
+// ---- One ratio ----
 
 type Terms = List<i16> where 1 <= it.size <= 6
 
@@ -70,30 +84,31 @@ test "each coefficient keeps its place" (first: Terms, second: Terms) {
   }
 }
 
-table Ending | text: Str {
-  lf         | "\n"
-  cr_lf      | "\r\n"
-  cr         | "\r"
+test "a malformed number is refused" {
+  expect refusal("plant = []/[1]") == "1:10: expected a number, such as -0.25 or 1.5e-3"
+  expect refusal("plant = [1]/[1-0.9]") == "1:14: expected a number, such as -0.25 or 1.5e-3"
+  expect refusal("plant = [1]/[1 - 0.9]") == "1:16: expected a number, such as -0.25 or 1.5e-3"
+  expect refusal("plant = [1]/[1 −0.9]") == "1:16: expected a number, such as -0.25 or 1.5e-3"
+  expect refusal("plant = [1e99999]/[1]") == "1:10: an exponent can have at most four digits"
 }
 
-data LineEnd { comment: List<u8>?, ending: Ending }
+test "a ratio is two closed lists with a `/` between them" {
+  expect refusal("plant = [1] [1]") == "1:13: expected `/`"
+  expect refusal("plant = [1]/[1 2") == "1:17: expected `]`"
+}
 
-test "each line is read and counted, however it ends" (ends: [LineEnd; 7]) {
-  lines = ["controller = [1.5", "-1.2] /", "[1 -1]", "plant = [0.1] / [1,", "-1.9,", "0.2", "]"]
-  var bytes = List<u8>()
-  for i, line in lines {
-    bytes.extend(line)
-    if ends[i].comment is some(comment) {
-      bytes.push('#')
-      bytes.extend(comment.filter(byte => byte != '\n' and byte != '\r'))
-    }
+test "a zero denominator is refused at its ratio" {
+  expect refusal("plant = [1]/[0 0]") == "1:9: the denominator is zero"
+  expect refusal("plant = [0]/[1] *\n [1]/[0]") == "2:2: the denominator is zero"
+  expect refusal("controller = [1]/[1] * [1]/[0 0]") == "1:24: the denominator is zero"
+}
 
-    bytes.extend(ends[i].ending.text)
-  }
+// ---- Products ----
 
-  text = bytes.utf8_lossy()
-  expect parse(text) == parse(lines.join(" "))
-  expect refusal(text + "sensor") == "8:1: expected `controller` or `plant`"
+test "the controller's sections stay apart and in order" {
+  design = parse("controller = [1.5 -1.2] / [1 -1]\n  * [3]/[1]*[2]/[1] plant = [1] / [1]")
+  expect design.controller.map(section => section.exact)
+    == [plant_of("[1.5 -1.2] / [1 -1]"), plant_of("[3] / [1]"), plant_of("[2] / [1]")]
 }
 
 test "the plant's factors are multiplied out, and nothing cancels" {
@@ -102,33 +117,31 @@ test "the plant's factors are multiplied out, and nothing cancels" {
   expect plant_of("[1 -2]/[1]\n*[1]/[1 -2]") == plant_of("[1 -2] / [1 -2]")
 }
 
+test "a `*` needs a whole ratio on each side" {
+  expect refusal("plant = * [1]/[1]") == "1:9: expected `[`"
+  expect refusal("plant = [1]/[1] *") == "1:17: expected a ratio after `*`"
+  expect refusal("plant = [1]/[1] * * [1]/[1]") == "1:17: expected a ratio after `*`"
+  expect refusal("plant = [1]/[1] *\ncontroller = [1]/[1]") == "1:17: expected a ratio after `*`"
+  expect refusal("plant = [1] * [1]/[1]") == "1:13: expected `/`"
+  expect refusal("plant = [1]/[1] * [2]") == "1:22: expected `/`"
+  expect refusal("controller = * [1]/[1]") == "1:14: expected `[`"
+  expect refusal("controller = [1]/[1] *\nplant = [1]/[1]") == "1:22: expected a ratio after `*`"
+}
+
+test "each section has to be causal, and so does the whole plant" {
+  expect refusal("plant = [1 0]/[1]")
+    == "1:9: the numerator's degree is above the denominator's, so it isn't causal"
+  expect refusal("plant = [1 0]/[1] * [1 0]/[1 2]")
+    == "1:9: the numerator's degree is above the denominator's, so it isn't causal"
+  expect refusal("controller = [1]/[1 0]\n  * [1 0]/[1]")
+    == "2:5: the numerator's degree is above the denominator's, so it isn't causal"
+}
+
 test "a plant with a zero factor is causal" {
   expect plant_of("[1 0 0] / [1] * [0] / [1 -2]") == plant_of("[0] / [1 -2]")
 }
 
-test refusal {
-  "plant = [1 0]/[1] * [1 0]/[1 2]"         => "1:9: the numerator's degree is above the denominator's, so it isn't causal"
-  "plant = [0]/[1] *\n [1]/[0]"             => "2:2: the denominator is zero"
-  "plant = * [1]/[1]"                       => "1:9: expected `[`"
-  "plant = [1]/[1] *"                       => "1:17: expected a ratio after `*`"
-  "plant = [1]/[1] * * [1]/[1]"             => "1:17: expected a ratio after `*`"
-  "plant = [1]/[1] *\ncontroller = [1]/[1]" => "1:17: expected a ratio after `*`"
-  "plant = [1] * [1]/[1]"                   => "1:13: expected `/`"
-  "plant = [1]/[1] * [2]"                   => "1:22: expected `/`"
-}
-
-test "the controller's sections stay apart and in order" {
-  design = parse("controller = [1.5 -1.2] / [1 -1]\n  * [3]/[1]*[2]/[1] plant = [1] / [1]")
-  expect design.controller.map(section => section.exact)
-    == [plant_of("[1.5 -1.2] / [1 -1]"), plant_of("[3] / [1]"), plant_of("[2] / [1]")]
-}
-
-test refusal {
-  "controller = [1]/[1 0]\n  * [1 0]/[1]"   => "2:5: the numerator's degree is above the denominator's, so it isn't causal"
-  "controller = [1]/[1] * [1]/[0 0]"        => "1:24: the denominator is zero"
-  "controller = * [1]/[1]"                  => "1:14: expected `[`"
-  "controller = [1]/[1] *\nplant = [1]/[1]" => "1:22: expected a ratio after `*`"
-}
+// ---- Fixed widths ----
 
 test "a width belongs to the section before it" {
   design = parse("controller = [1]/[1]@2*[1]/[1] * [1]/[1] @ # bits\n 65535 plant = [1]/[1]")
@@ -155,19 +168,20 @@ test "a missing or bad width is refused" {
     == "1:32: expected a width after `@`, a whole number from 2 to 65535"
 }
 
-test refusal {
-  "controller = [1]/[1] @ 8"               => "1:14: every section's width is fixed, which leaves no width to try"
-  "controller = [1]/[1] * [1]/[1] @ 8 @ 8" => "1:36: the section already has a width"
-  "controller = [1] @ 8 / [1]"             => "1:18: expected `/`"
-  "plant = [1 0]/[1] @ 8 * [1]/[1 0]"      => "1:19: the plant isn't rounded, so it can't have a width"
+test "a width is refused anywhere but once after a section" {
+  expect refusal("controller = [1]/[1] * [1]/[1] @ 8 @ 8")
+    == "1:36: the section already has a width"
+  expect refusal("controller = [1] @ 8 / [1]") == "1:18: expected `/`"
+  expect refusal("plant = [1 0]/[1] @ 8 * [1]/[1 0]")
+    == "1:19: the plant isn't rounded, so it can't have a width"
 }
 
-test "a damaged cascade is read or refused" (position: u16, new_byte: u8?) {
-  var input = copy "controller = [2]/[1] @ 24 * [3]/[1 4] plant = [1 5]/[1] * [6]/[1 7]".bytes
-  index = Int(position) % input.size
-  if new_byte is some(byte) { input[index] = byte } else { input.truncate(index) }
-  expect not refusal(input.utf8_lossy()).is_empty()
+test "some section has to be left unfixed" {
+  expect refusal("controller = [1]/[1] @ 8")
+    == "1:14: every section's width is fixed, which leaves no width to try"
 }
+
+// ---- Which of several faults is blamed ----
 
 table Slip    | text: Str | message: Str {
   no_times    | ""        | "a `*` is missing before this `[`"
@@ -177,6 +191,7 @@ table Slip    | text: Str | message: Str {
   comma       | ", "      | "expected `controller` or `plant`"
   bracket     | "] * "    | "expected `controller` or `plant`"
   other_times | "× "      | "expected `controller` or `plant`"
+  longer_name | "plants " | "expected `controller` or `plant`"
 }
 
 // Each is sound. But cut short, the first would have only fixed widths, and the second not be
@@ -207,4 +222,19 @@ test "a product that's split under a second name is blamed for that" {
   between = each("", if name == "plant" { "controller = [1]/[1]" } else { "plant = [1]/[1]" })
   expect refusal("{ratios[..cut].join(" * ")} {between}\n{name} = {ratios[cut..].join(" * ")}")
     == "2:1: the {name} is given twice"
+}
+
+// ---- Damaged files ----
+
+// A loop that stops making progress would run into the time limit.
+test "a damaged file is read or refused" (position: u16, new_byte: u8?) {
+  for sound in [
+    "# note\ncontroller = [1.5 -12e-1] / [1 -1]\nplant = [.1] / [1, -0.9]\n",
+    "controller = [2]/[1] @ 24 * [3]/[1 4] plant = [1 5]/[1] * [6]/[1 7]",
+  ] {
+    var input = copy sound.bytes
+    index = Int(position) % input.size
+    if new_byte is some(byte) { input[index] = byte } else { input.truncate(index) }
+    expect not refusal(input.utf8_lossy()).is_empty()
+  }
 }
