@@ -18,8 +18,8 @@
    the plant's factors, changes no verdict or bound.
 9. If I paste the last line back as my controller, its `exact` row has the recommended width's
    verdict and bound. That holds with `--decimals` too.
-10. `--decimals` changes only the last line. The table, the recommendation, the warnings and the exit
-    code are the same with it as without.
+10. `--decimals` changes only the last line. The table, the recommendation, the warnings and the
+    exit code are the same with it as without.
 11. A coefficient on the last line shows as `0` only if its integer is 0, with `--decimals` or
     without.
 12. What a refusal says about my input is true, and a complaint about the controller or the plant as
@@ -36,7 +36,7 @@
 
 ## Other rules
 - A section is divided by its denominator's leading coefficient before it's rounded. Its words are
-  two's complement.
+  two's complement, and share one binary point.
 - A decay rate is the largest magnitude of a closed-loop pole. A bound is the smallest number with
   six places that's strictly above it, so a pole at exactly 0.9 shows as `< 0.900001`. It has more
   places only if it needs them to be below 1 or, for a width that passes, to be at most the required
